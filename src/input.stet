@@ -1,0 +1,67 @@
+// What the roster and the procedure have in common: lines, comments and names.
+import unicode
+
+// A line of input, without its comment or the space around it.
+pub data Line { number: Int, text: Text }
+
+pub data InputError { line_number: Int, message: Text }
+
+// A name as it was typed, and the key that it's compared by.
+pub data Name { text: Text, key: Text }
+
+pub fn Line.error(self, message: Str) -> InputError { InputError { line_number: @number, message } }
+
+// Returns the lines that say something, with each run of spaces or tabs made into one space.
+pub fn read_lines(source: Str) -> List<Line> {
+  var lines = List<Line>()
+  for index, raw in source.trim_prefix("\u{feff}").lines() {
+    (content, _) = raw.cut('#')
+    line = Line { number: index + 1, text: unicode.words(content).join(" ") }
+
+    // Such a character could pass one person off as two, or garble the report.
+    for c in line.text.chars {
+      if c.is_unsafe_to_print() { fail line.error("this line has a control character") }
+    }
+
+    if not line.text.is_empty() { lines.push(line) }
+  }
+
+  lines
+}
+
+// Two spellings that differ only in case, or in ways that can't be seen, have the same key.
+fn key_of(name: Str) -> Text {
+  var visible = ""
+  for c in name.chars {
+    if not unicode.is_default_ignorable(c) { visible.push_char(c) }
+  }
+
+  unicode.name_key(unicode.words(visible).join(" "))
+}
+
+// Reads `part` of this line as one name.
+pub fn Line.name(self, part: Str) -> Name {
+  text = part.trim()
+  key = key_of(text)
+  if key.is_empty() { fail @error("a name is missing") }
+  if text.has(',') or text.has(':') {
+    fail @error("a name can't have a comma or a colon, but \"{text}\" does")
+  }
+
+  Name { text, key }
+}
+
+// Reads `part` of this line as one or more names, with commas between them.
+pub fn Line.names(self, part: Str) -> List<Name> { part.split(',').map(each => @name(each)) }
+
+test "comments, blank lines and extra space are dropped" {
+  expect read_lines("\u{feff}# title\r\n\r\n \ta \u{a0} b # note\r\nc")
+    == [Line { number: 3, text: "a b" }, Line { number: 4, text: "c" }]
+}
+
+test "control characters are refused" {
+  expect read_lines("a\nb\u{1b}[2J") fails InputError { line_number: 2, .. }
+}
+
+expect key_of("Zoe\u{308} \u{200b} LEE") == key_of("zoë lee")
+expect key_of("Zoe") != key_of("Zoë")
