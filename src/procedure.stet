@@ -1,0 +1,27 @@
+// A procedure: its steps, the choices between them, and the restrictions on who signs them.
+import ./input { Line, Name }
+
+// A position in the procedure's steps, which are in the order that they're signed.
+pub type StepId = Size
+
+// That one option was taken at one choice.
+pub data Decision { choice: Size, option: Size }
+
+// A signer has to have all of `needs`, which are the keys of qualifications. A `path` has the
+// decisions that lead here, from the outermost in.
+pub data Step { name: Text, needs: List<Text>, path: List<Decision>, line: Line }
+pub data Choice { name: Text, options: List<Name>, path: List<Decision>, line: Line }
+
+pub type Relation = same | different
+
+// A line that names more than two steps gives a Restriction for each pair.
+pub data Restriction { relation: Relation, first: StepId, second: StepId, line: Line }
+
+pub data Procedure { steps: List<Step>, choices: List<Choice>, restrictions: List<Restriction> }
+
+// Whether the two steps are in different options of one choice, so that no batch has both.
+pub fn Step.excludes(self, other: Step) -> Bool {
+  @path.any(mine => {
+    other.path.any(theirs => mine.choice == theirs.choice and mine.option != theirs.option)
+  })
+}
