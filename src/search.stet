@@ -1,0 +1,131 @@
+// Answers a question about a plan, by putting it in the solver's terms.
+import bitset { BitSet }
+import graph { UnionFind }
+import ./procedure { StepId }
+import ./solver { Budget, Openings, Outcome, fills, separates }
+import ./staffing { Plan, Question, Staffing, is_possible, is_valid, signer }
+
+// The restrictions among some steps. Steps that have to share a signer form a group, which is
+// named by its `leaders` entry: the earliest of them. Only leaders have `rivals`.
+pub data Groups { leaders: List<StepId>, rivals: List<BitSet> }
+
+spec fn follows(leaders: [StepId], staffing: Staffing) -> Bool {
+  every step in 0..leaders.size { signer(staffing, leaders[step]) == signer(staffing, step) }
+}
+
+pub fn search(plan: Plan, question: Question, edit budget: Budget) -> Outcome {
+  // What's found keeps every qualification and restriction. That's tested on each call.
+  claim if result is :found(staffing) { is_valid(plan, question, staffing) }
+
+  // "Impossible" means that no staffing at all would do.
+  claim if result is :impossible { not is_possible(plan, question) }
+
+  groups = Groups.of(plan, question)
+  if groups.has_inner_rivals() { return :impossible }
+
+  match solver.solve(groups.rivals, openings_for(plan, question, groups.leaders), edit budget) {
+    :found(by_leader) => {
+      staffing = Map.of(question.steps, step => (step, by_leader[groups.leaders[step]]))
+      if not plan.accepts(question, staffing) { panic("the solver's answer breaks a rule") }
+      :found(staffing)
+    }
+    :impossible => :impossible
+    :undecided => :undecided
+  }
+}
+
+pub fn Groups.of(plan: Plan, question: Question) -> Groups {
+  claim every staffing: Staffing {
+    if is_valid(plan, question, staffing) {
+      follows(result.leaders, staffing) and separates(result.rivals, staffing)
+    }
+  }
+
+  present = BitSet.of(question.steps)
+  var merged = UnionFind.new()
+  for rule in plan.procedure.restrictions {
+    invariant every staffing: Staffing {
+      if is_valid(plan, question, staffing) {
+        every step: StepId {
+          signer(staffing, merged.smallest_in_set(step)) == signer(staffing, step)
+        }
+      }
+    }
+
+    if rule.relation is :same and present.has(rule.first) and present.has(rule.second) {
+      _ = merged.union(rule.first, rule.second)
+    }
+  }
+
+  leaders = merged.labels(plan.procedure.steps.size)
+  var rivals = List.filled(leaders.size, BitSet.new())
+  for rule in plan.procedure.restrictions {
+    invariant every staffing: Staffing {
+      if is_valid(plan, question, staffing) { separates(rivals, staffing) }
+    }
+
+    if rule.relation is :different and present.has(rule.first) and present.has(rule.second) {
+      rivals[leaders[rule.first]].add(leaders[rule.second])
+      rivals[leaders[rule.second]].add(leaders[rule.first])
+    }
+  }
+
+  Groups { leaders, rivals }
+}
+
+// Whether two steps need both the same signer and different ones.
+fn Groups.has_inner_rivals(self) -> Bool {
+  claim if result {
+    every staffing: Staffing { not separates(@rivals, staffing) }
+  }
+
+  for step, rivals in @rivals {
+    if rivals.has(step) { return true }
+  }
+
+  false
+}
+
+// A group's candidates are those who are present, and could sign all of its steps.
+fn openings_for(plan: Plan, question: Question, leaders: [StepId]) -> Openings {
+  claim every staffing: Staffing {
+    if is_valid(plan, question, staffing) and follows(leaders, staffing) { fills(result, staffing) }
+  }
+
+  var openings: Openings = Map()
+  for step in question.steps {
+    invariant every staffing: Staffing {
+      if is_valid(plan, question, staffing) and follows(leaders, staffing) {
+        fills(openings, staffing)
+      }
+    }
+
+    var candidates = candidates_for(plan, question, step)
+    if openings.get(leaders[step]) is some(earlier) { candidates.retain_all(earlier) }
+    openings[leaders[step]] = candidates
+  }
+
+  openings
+}
+
+fn candidates_for(plan: Plan, question: Question, step: StepId) -> BitSet {
+  claim every staffing: Staffing {
+    if is_valid(plan, question, staffing) and question.steps.has(step) {
+      result.has(signer(staffing, step))
+    }
+  }
+
+  var candidates = copy plan.qualified[step]
+  if question.absent is some(away) { candidates.remove(away) }
+  for signature in question.signed {
+    invariant every staffing: Staffing {
+      if is_valid(plan, question, staffing) and question.steps.has(step) {
+        candidates.has(signer(staffing, step))
+      }
+    }
+
+    if signature.step == step { candidates.retain_all(BitSet.of([signature.person])) }
+  }
+
+  candidates
+}
