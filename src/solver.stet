@@ -5,6 +5,7 @@
 import bitset { BitSet }
 import ./procedure { StepId }
 import ./roster { PersonId }
+import ./shortage { has_shortage }
 import ./staffing { Staffing, signer }
 
 // The steps that are still to be filled, and who may sign each.
@@ -123,6 +124,8 @@ fn only(openings: Openings, steps: BitSet) -> Openings {
 // Tries each candidate for the step that has the fewest, and of those, the most rivals.
 fn guess(rivals: [BitSet], openings: Openings, edit budget: Budget) -> Outcome {
   claim if result is :impossible { has_no_solution(rivals, openings) }
+
+  if has_shortage(rivals, openings) { return :impossible }
 
   step = openings.keys().min_by(each => (openings[each].count(), -rivals[each].count()))
     else return :found(Map())

@@ -35,3 +35,19 @@ test "a wrong guess is undone" {
 test "a search that runs out of tries is undecided, and not impossible" {
   expect solve_lists(List.filled(7, [0, 1]), ring(7), 1) == :undecided
 }
+
+fn all_pairs(size: Size) -> List<(Size, Size)> {
+  first_numbers(size).flat_map(a => first_numbers(a).map(b => (a, b)))
+}
+
+fn first_numbers(count: Size) -> List<Size> { List.filled_by(count, at => Size(at)) }
+
+test "too few people for steps that all differ is seen without a guess" {
+  expect solve_lists(List.filled(12, first_numbers(11)), all_pairs(12), 0) == :impossible
+  expect solve_lists(List.filled(12, first_numbers(12)), all_pairs(12), 0) is :found(_)
+}
+
+test "a shortage is seen when it's among just some of the steps" {
+  candidates = List.filled(10, first_numbers(9)) + List.filled(10, first_numbers(19) + [30, 31])
+  expect solve_lists(candidates, all_pairs(20), 0) == :impossible
+}
