@@ -47,10 +47,21 @@ test "an impossible branch is reported beside one that can be staffed" with scen
       Branch 1 (lot = small): can be staffed
 
       Branch 2 (lot = large): IMPOSSIBLE
+        No assignment can satisfy:
+          line 4: step weigh: operator (qualified: Ana)
+          line 5: step verify: operator (qualified: Ana)
+          line 6: different weigh, verify
 
       Summary: 1 of 2 branches can be staffed, 1 impossible
       This roster can't staff the procedure.
       """)
+  })
+}
+
+test "a step that nobody is qualified for is singled out" with scenarios {
+  with_tool(() => {
+    expect check("{weighing};step release: QP", two_operators).stdout
+      .contains("satisfy:\n    line 4: step release: QP (qualified: nobody)\n\n")
   })
 }
 

@@ -1,6 +1,8 @@
 // Puts the verdict on one branch into words.
 import unicode
 import ./branches { Branch }
+import ./input { Line }
+import ./procedure { StepId }
 import ./staffing { Plan }
 import ./verdict { Staffed, Verdict }
 
@@ -9,7 +11,7 @@ pub fn describe(plan: Plan, number: Int, branch: Branch, verdict: Verdict) -> Te
   title = if decisions.is_empty() { "Branch {number}" } else { "Branch {number} ({decisions})" }
   match verdict {
     :staffed(found) => "{title}: can be staffed\n" + describe_example(plan, branch, found)
-    :impossible => "{title}: IMPOSSIBLE\n"
+    :impossible(conflict) => "{title}: IMPOSSIBLE\n" + describe_conflict(plan, conflict)
     :undecided => "{title}: UNDECIDED\n  The search for an assignment gave up.\n"
   }
 }
@@ -18,6 +20,26 @@ fn describe_example(plan: Plan, branch: Branch, found: Staffed) -> Text {
   section("For example:", table_of(branch.steps.map(step => {
     row(plan.step_name(step), plan.person_name(found.example[step]))
   })))
+}
+
+fn describe_conflict(plan: Plan, conflict: [StepId]) -> Text {
+  steps = conflict.map(step => {
+    line = plan.procedure.steps[step].line
+    people = plan.qualified[step].list().map(person => "{plan.person_name(person)}")
+    who = if people.is_empty() { "nobody" } else { people.join(", ") }
+    "line {line.number}: {line.text} (qualified: {who})"
+  })
+
+  restrictions = restrictions_among(plan, conflict).map(line => "line {line.number}: {line.text}")
+  section("No assignment can satisfy:", steps + restrictions)
+}
+
+fn restrictions_among(plan: Plan, steps: [StepId]) -> List<Line> {
+  var lines = plan.procedure.restrictions
+    .filter(rule => steps.has(rule.first) and steps.has(rule.second))
+    .map(rule => rule.line)
+  lines.dedup()
+  lines
 }
 
 // A heading with its lines indented below it, or nothing if there are none.

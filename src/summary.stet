@@ -14,7 +14,7 @@ pub fn Summary.new() -> Summary { Summary {} }
 pub fn Summary.add(edit self, verdict: Verdict) {
   match verdict {
     :staffed(_) => @staffed += 1
-    :impossible => @impossible += 1
+    :impossible(_) => @impossible += 1
     :undecided => @undecided += 1
   }
 }
