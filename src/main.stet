@@ -44,7 +44,7 @@ fn print_report(plan: Plan, effort: Size) -> Status {
     branch = branch.next(plan.procedure) else break
   }
 
-  io.write_stdout(summary.describe())
+  io.write_stdout(summary.describe(plan))
   summary.status()
 }
 

@@ -87,6 +87,42 @@ test "a search that gives up is neither impossible nor all clear" with scenarios
   })
 }
 
+test "the people whose absence would stop work are named" with scenarios {
+  with_tool(() => {
+    expect check("{weighing};step release: QP", "{two_operators};Dana: QP") == printed(3, """
+      Branch 1: can be staffed
+        For example:
+          weigh    Ana
+          verify   Ben
+          release  Dana
+        Absences that would stop work:
+          Without Ana, "weigh" and "verify" can't be staffed together (line 3).
+          Without Ben, "weigh" and "verify" can't be staffed together (line 3).
+          Without Dana, nobody is qualified for "release".
+
+      Summary: 1 of 1 branch can be staffed
+        Indispensable:
+          Ana   on 1 branch
+          Ben   on 1 branch
+          Dana  on 1 branch
+      A batch could get stuck.
+      """)
+  })
+}
+
+// Five steps in a ring need three people, and it takes guesses to learn that two won't do.
+test "nobody is called indispensable when the search without them gives up" with scenarios {
+  steps = ["a", "b", "c", "d", "e"].map(name => "step {name}: operator").join(";")
+  ring = "{steps};different a: b, e;different c: b, d;different d, e"
+  with_tool(() => {
+    hurried = check(ring, three_operators, "--effort 0")
+    expect hurried.stdout.contains("  Undecided absences:\n    The search without Ana gave up.\n")
+    expect not hurried.stdout.contains("Indispensable") and not hurried.stdout.contains("Without")
+    expect hurried.exit_code == 4
+    expect check(ring, three_operators).stdout.contains("Indispensable:\n    Ana  on 1 branch")
+  })
+}
+
 test "a mistake is reported with its file and line" with scenarios {
   with_tool(() => {
     expect check("step a: x;same a, b", "Ana: x") == refused(`procedure:2: there's no step "b"`)

@@ -1,5 +1,6 @@
 // Puts the verdict on one branch into words.
 import unicode
+import ./absences { Absences, Indispensable }
 import ./branches { Branch }
 import ./input { Line }
 import ./procedure { StepId }
@@ -10,7 +11,9 @@ pub fn describe(plan: Plan, number: Int, branch: Branch, verdict: Verdict) -> Te
   decisions = branch.decisions(plan.procedure).join(", ")
   title = if decisions.is_empty() { "Branch {number}" } else { "Branch {number} ({decisions})" }
   match verdict {
-    :staffed(found) => "{title}: can be staffed\n" + describe_example(plan, branch, found)
+    :staffed(found) => "{title}: can be staffed\n"
+      + describe_example(plan, branch, found)
+      + describe_absences(plan, found.absences)
     :impossible(conflict) => "{title}: IMPOSSIBLE\n" + describe_conflict(plan, conflict)
     :undecided => "{title}: UNDECIDED\n  The search for an assignment gave up.\n"
   }
@@ -20,6 +23,26 @@ fn describe_example(plan: Plan, branch: Branch, found: Staffed) -> Text {
   section("For example:", table_of(branch.steps.map(step => {
     row(plan.step_name(step), plan.person_name(found.example[step]))
   })))
+}
+
+fn describe_absences(plan: Plan, absences: Absences) -> Text {
+  section(
+    "Absences that would stop work:",
+    absences.indispensable.map(each => absence_line(plan, each)),
+  )
+    + section("Undecided absences:", absences.undecided.map(person => {
+      "The search without {plan.person_name(person)} gave up."
+    }))
+}
+
+fn absence_line(plan: Plan, found: Indispensable) -> Text {
+  name = plan.person_name(found.person)
+  steps = and_list(found.conflict.map(step => quoted(plan, step)))
+  if found.conflict.size == 1 { return "Without {name}, nobody is qualified for {steps}." }
+
+  numbers = restrictions_among(plan, found.conflict).map(line => "{line.number}")
+  lines = "{if numbers.size == 1 { "line" } else { "lines" }} {and_list(numbers)}"
+  "Without {name}, {steps} can't be staffed together ({lines})."
 }
 
 fn describe_conflict(plan: Plan, conflict: [StepId]) -> Text {
@@ -40,6 +63,14 @@ fn restrictions_among(plan: Plan, steps: [StepId]) -> List<Line> {
     .map(rule => rule.line)
   lines.dedup()
   lines
+}
+
+fn quoted(plan: Plan, step: StepId) -> Text { "\"{plan.step_name(step)}\"" }
+
+// Joins items as in "a, b and c".
+fn and_list(items: [Text]) -> Text {
+  if items.size < 2 { return items.join("") }
+  "{items[..items.size - 1].join(", ")} and {items[items.size - 1]}"
 }
 
 // A heading with its lines indented below it, or nothing if there are none.

@@ -30,20 +30,17 @@ test "no steps need nobody, and one step needs somebody" {
 
 test "the search agrees with trying everything" (seed: Int, away: u8?, signing: u8?) {
   world = World.random(seed)
-  var question = Question { steps: world.steps() }, expected = world.staffings()
-  if away is some(number) {
-    absent = Int(number) % world.people
-    question.absent = absent
-    expected.retain(signers => not signers.has(absent))
-  }
+  absent = away.map(number => Size(Int(number) % world.people))
+  var signed = List<Signature>(), expected = world.staffings()
+  if absent is some(person) { expected.retain(signers => not signers.has(person)) }
 
   if signing is some(number) {
     (step, person) = (Int(number) % world.size(), Int(number) / 8 % world.people)
-    question.signed.push(Signature { step, person })
+    signed.push(Signature { step, person })
     expected.retain(signers => signers[step] == person)
   }
 
-  outcome = answer(world.plan(), question)
+  outcome = answer(world.plan(), Question { steps: world.steps(), signed, absent })
   if expected.is_empty() {
     expect outcome == :impossible
   } else {

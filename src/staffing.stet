@@ -9,7 +9,7 @@ pub type Staffing = Map<StepId, PersonId>
 pub data Signature { step: StepId, person: PersonId }
 
 // Can these steps be staffed, given what's been signed and who is away?
-pub data Question { steps: List<StepId>, signed: List<Signature> = [], absent: PersonId? = none }
+pub data Question { steps: [StepId], signed: [Signature] = [], absent: PersonId? = none }
 
 // A procedure with the people who would work it. `qualified` has those who may sign each step.
 pub type Plan {

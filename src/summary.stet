@@ -1,11 +1,22 @@
 // What the branches add up to.
-import ./verdict { Verdict }
+import ./report { row, section, table_of }
+import ./roster { PersonId }
+import ./staffing { Plan }
+import ./verdict { Staffed, Verdict }
 
-pub type Summary { staffed: Int = 0, impossible: Int = 0, undecided: Int = 0 }
+pub type Summary {
+  staffed: Int = 0,
+  impossible: Int = 0,
+  undecided: Int = 0,
+  has_risks: Bool = false,
+  has_open_questions: Bool = false,
+  branches_needing: Map<PersonId, Int> = Map(),
+}
 
 pub table Status | exit_code: u8 | conclusion: Str {
   clear          | 0             | "All clear."
   impossible     | 1             | "This roster can't staff the procedure."
+  at_risk        | 3             | "A batch could get stuck."
   undecided      | 4             | "No problem was found, but that isn't an all-clear."
 }
 
@@ -13,25 +24,43 @@ pub fn Summary.new() -> Summary { Summary {} }
 
 pub fn Summary.add(edit self, verdict: Verdict) {
   match verdict {
-    :staffed(_) => @staffed += 1
+    :staffed(found) => @add_staffed(found)
     :impossible(_) => @impossible += 1
-    :undecided => @undecided += 1
+    :undecided => {
+      @undecided += 1
+      @has_open_questions = true
+    }
   }
+}
+
+fn Summary.add_staffed(edit self, found: Staffed) {
+  @staffed += 1
+  if found.has_risks() { @has_risks = true }
+  if found.has_open_questions() { @has_open_questions = true }
+  for each in found.absences.indispensable { @branches_needing.increment(each.person) }
 }
 
 pub fn Summary.branch_count(self) -> Int { @staffed + @impossible + @undecided }
 
 pub fn Summary.status(self) -> Status {
-  if @impossible > 0 { :impossible } else if @undecided > 0 { :undecided } else { :clear }
+  if @impossible > 0 { return :impossible }
+  if @has_risks { return :at_risk }
+  if @has_open_questions { :undecided } else { :clear }
 }
 
-pub fn Summary.describe(self) -> Text {
-  var text =
-    "Summary: {@staffed} of {@branch_count().with_noun("branch", "branches")} can be staffed"
-  if @impossible > 0 { text.add(", {@impossible} impossible") }
-  if @undecided > 0 { text.add(", {@undecided} undecided") }
+fn branches(count: Int) -> Text { count.with_noun("branch", "branches") }
+
+pub fn Summary.describe(self, plan: Plan) -> Text {
+  var text = "Summary: {@staffed.with_commas()} of {branches(@branch_count())} can be staffed"
+  if @impossible > 0 { text.add(", {@impossible.with_commas()} impossible") }
+  if @undecided > 0 { text.add(", {@undecided.with_commas()} undecided") }
   text.add("\n")
-  if @undecided > 0 {
+
+  text.add(section("Indispensable:", table_of(@branches_needing.keys().sorted().map(person => {
+    row(plan.person_name(person), "on {branches(@branches_needing[person])}")
+  }))))
+
+  if @has_open_questions {
     text.add("  Some searches gave up. A higher --effort may settle them.\n")
   }
 

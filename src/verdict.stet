@@ -1,4 +1,5 @@
 // Everything that's found out about one branch.
+import ./absences { Absences, find_absences, misses_nobody, names_nobody_wrongly }
 import ./conflict { find_conflict }
 import ./procedure { StepId }
 import ./search { search }
@@ -7,7 +8,7 @@ import ./staffing { Plan, Question, Staffing, is_possible, is_valid }
 
 pub type Verdict = staffed(Staffed) | impossible(conflict: List<StepId>) | undecided
 
-pub data Staffed { example: Staffing }
+pub data Staffed { example: Staffing, absences: Absences }
 
 // `effort` is how many guesses each search may make.
 pub fn judge(plan: Plan, steps: [StepId], effort: Size) -> Verdict {
@@ -20,10 +21,23 @@ pub fn judge(plan: Plan, steps: [StepId], effort: Size) -> Verdict {
       and not is_possible(plan, Question { steps: conflict })
   }
 
+  // The people who are called indispensable are, and so is nobody else but perhaps the undecided.
+  claim if result is :staffed(found) {
+    names_nobody_wrongly(found.absences, plan, steps)
+      and misses_nobody(found.absences, plan, steps, plan.people.size)
+  }
+
   var budget = Budget { tries: effort }
   match search(plan, Question { steps }, edit budget) {
-    :found(example) => :staffed(Staffed { example })
+    :found(example) => {
+      absences = find_absences(plan, steps, example, effort)
+      :staffed(Staffed { example, absences })
+    }
     :impossible => :impossible(find_conflict(plan, steps, none, effort))
     :undecided => :undecided
   }
 }
+
+pub fn Staffed.has_risks(self) -> Bool { not @absences.indispensable.is_empty() }
+
+pub fn Staffed.has_open_questions(self) -> Bool { not @absences.undecided.is_empty() }
