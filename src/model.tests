@@ -2,7 +2,7 @@
 // SPEC.md and NOTES.md, and uses the program only to hand it the same procedure as text.
 import random
 import ./samples { plan_of }
-import ./staffing { Plan }
+import ./staffing { Plan, Signature }
 
 pub data Tie { earlier: Size, later: Size, is_same: Bool }
 
@@ -57,3 +57,16 @@ pub fn World.histories(self, count: Int) -> List<List<Size>> {
 }
 
 pub fn World.staffings(self) -> List<List<Size>> { @histories(@size()) }
+
+// The most steps that a batch can get signed, if these people sign these steps when they come up.
+pub fn World.reach(self, signed: [Signature]) -> Size {
+  for count in reverse 1..=@size() {
+    for history in @histories(count) {
+      if signed.all(each => each.step >= count or history[each.step] == each.person) {
+        return count
+      }
+    }
+  }
+
+  0
+}

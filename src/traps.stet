@@ -1,0 +1,73 @@
+// Works out what becomes of a batch once certain steps have been signed by certain people.
+import ./procedure { StepId }
+import ./search { search }
+import ./solver { Budget }
+import ./staffing { Plan, Question, Signature, Staffing, is_possible }
+
+// Signatures that leave nobody for a later step. `stuck_at` is its position in the branch.
+pub data Trap { signed: List<Signature>, stuck_at: Size }
+
+// Signatures are `forbidden` if no batch can come to have them without breaking a rule.
+pub type Fate = harmless(Staffing) | forbidden | trap(Trap) | undecided
+
+pub spec fn are_among(signed: [Signature], steps: [StepId]) -> Bool {
+  every signature in signed { steps.has(signature.step) }
+}
+
+// With these signatures, a batch can get as far as the stuck step without breaking a rule. However
+// the other steps before it are signed, it can't get past, and so it can't be finished.
+pub spec fn is_real(trap: Trap, plan: Plan, steps: [StepId]) -> Bool {
+  trap.stuck_at < steps.size
+    and are_among(trap.signed, steps[..trap.stuck_at])
+    and is_possible(plan, Question { steps: steps[..trap.stuck_at], signed: trap.signed })
+    and not is_possible(plan, Question { steps: steps[..trap.stuck_at + 1], signed: trap.signed })
+    and not is_possible(plan, Question { steps, signed: trap.signed })
+}
+
+pub fn fate_of(plan: Plan, steps: [StepId], signed: [Signature], edit budget: Budget) -> Fate {
+  claim if result is :trap(trap) { is_real(trap, plan, steps) and trap.signed == signed }
+
+  match take search(plan, Question { steps, signed }, edit budget) {
+    :found(staffing) => return :harmless(staffing)
+    :undecided => return :undecided
+    :impossible => {}
+  }
+
+  // The first `reached` steps can be signed, and the first `blocked` can't.
+  var reached = steps_needed(steps, signed), blocked = steps.size
+  match search(plan, Question { steps: steps[..reached], signed }, edit budget) {
+    :found(_) => {}
+    :undecided => return :undecided
+    :impossible => return :forbidden
+  }
+
+  while blocked - reached > 1 {
+    invariant reached < blocked <= steps.size and are_among(signed, steps[..reached])
+    invariant is_possible(plan, Question { steps: steps[..reached], signed })
+    invariant not is_possible(plan, Question { steps: steps[..blocked], signed })
+
+    middle = (reached + blocked) / 2
+    match search(plan, Question { steps: steps[..middle], signed }, edit budget) {
+      :found(_) => reached = middle
+      :undecided => return :undecided
+      :impossible => blocked = middle
+    }
+  }
+
+  :trap(Trap { signed, stuck_at: reached })
+}
+
+// How far a batch has to get to have all of these signatures.
+fn steps_needed(steps: [StepId], signed: [Signature]) -> Size {
+  claim result <= steps.size and are_among(signed, steps[..result])
+
+  var count: Size = 0
+  for done, signature in signed {
+    invariant count <= steps.size and are_among(signed[..done], steps[..count])
+
+    at = steps.find(signature.step) else panic("a signature is for a step of the branch")
+    count = max(count, at + 1)
+  }
+
+  count
+}
