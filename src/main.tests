@@ -123,6 +123,32 @@ test "nobody is called indispensable when the search without them gives up" with
   })
 }
 
+test "a signer who suits only one option is warned about on the other" with scenarios {
+  procedure = "step open: anyone;choice c;option 1;step a: x;option 2;step b: y;end;same open: a, b"
+  with_tool(() => {
+    expect check(procedure, "Ana: x;Ben: x;Cy: y;Di: y") == printed(3, """
+      Branch 1 (c = 1): can be staffed
+        For example:
+          open  Ana
+          a     Ana
+        Early signatures that would leave a batch stuck:
+          If Cy or Di signs "open", nobody is left for "a".
+
+      Branch 2 (c = 2): can be staffed
+        For example:
+          open  Cy
+          b     Cy
+        Early signatures that would leave a batch stuck:
+          If Ana or Ben signs "open", nobody is left for "b".
+
+      Summary: 2 of 2 branches can be staffed
+        Risky signers, on at least one branch:
+          open  Ana, Ben, Cy or Di (everyone who is qualified)
+      A batch could get stuck.
+      """)
+  })
+}
+
 test "a mistake is reported with its file and line" with scenarios {
   with_tool(() => {
     expect check("step a: x;same a, b", "Ana: x") == refused(`procedure:2: there's no step "b"`)

@@ -4,7 +4,10 @@ import ./absences { Absences, Indispensable }
 import ./branches { Branch }
 import ./input { Line }
 import ./procedure { StepId }
-import ./staffing { Plan }
+import ./roster { PersonId }
+import ./signatures { EarlySignatures }
+import ./staffing { Plan, Signature }
+import ./traps { Trap }
 import ./verdict { Staffed, Verdict }
 
 pub fn describe(plan: Plan, number: Int, branch: Branch, verdict: Verdict) -> Text {
@@ -14,6 +17,7 @@ pub fn describe(plan: Plan, number: Int, branch: Branch, verdict: Verdict) -> Te
     :staffed(found) => "{title}: can be staffed\n"
       + describe_example(plan, branch, found)
       + describe_absences(plan, found.absences)
+      + describe_signatures(plan, branch, found.signatures)
     :impossible(conflict) => "{title}: IMPOSSIBLE\n" + describe_conflict(plan, conflict)
     :undecided => "{title}: UNDECIDED\n  The search for an assignment gave up.\n"
   }
@@ -37,12 +41,36 @@ fn describe_absences(plan: Plan, absences: Absences) -> Text {
 
 fn absence_line(plan: Plan, found: Indispensable) -> Text {
   name = plan.person_name(found.person)
-  steps = and_list(found.conflict.map(step => quoted(plan, step)))
+  steps = listed(found.conflict.map(step => quoted(plan, step)), "and")
   if found.conflict.size == 1 { return "Without {name}, nobody is qualified for {steps}." }
 
   numbers = restrictions_among(plan, found.conflict).map(line => "{line.number}")
-  lines = "{if numbers.size == 1 { "line" } else { "lines" }} {and_list(numbers)}"
+  lines = "{if numbers.size == 1 { "line" } else { "lines" }} {listed(numbers, "and")}"
   "Without {name}, {steps} can't be staffed together ({lines})."
+}
+
+fn describe_signatures(plan: Plan, branch: Branch, found: EarlySignatures) -> Text {
+  var singles = List<Text>(), undecided = List<Text>()
+  for (step, _), traps in found.singles.group_by(trap => (trap.signed[0].step, trap.stuck_at)) {
+    who = any_of(plan, traps.map(trap => trap.signed[0].person))
+    singles.push("If {who} signs {quoted(plan, step)}, {consequence(plan, branch, traps[0])}.")
+  }
+
+  for step, signatures in found.undecided.group_by(signature => signature.step) {
+    who = any_of(plan, signatures.map(signature => signature.person))
+    undecided.push("The search in which {who} signs {quoted(plan, step)} gave up.")
+  }
+
+  section("Early signatures that would leave a batch stuck:", singles)
+    + section("Undecided signatures:", undecided)
+}
+
+fn consequence(plan: Plan, branch: Branch, trap: Trap) -> Text {
+  "nobody is left for {quoted(plan, branch.steps[trap.stuck_at])}"
+}
+
+pub fn any_of(plan: Plan, people: [PersonId]) -> Text {
+  listed(people.map(person => "{plan.person_name(person)}"), "or")
 }
 
 fn describe_conflict(plan: Plan, conflict: [StepId]) -> Text {
@@ -68,9 +96,9 @@ fn restrictions_among(plan: Plan, steps: [StepId]) -> List<Line> {
 fn quoted(plan: Plan, step: StepId) -> Text { "\"{plan.step_name(step)}\"" }
 
 // Joins items as in "a, b and c".
-fn and_list(items: [Text]) -> Text {
+fn listed(items: [Text], conjunction: Str) -> Text {
   if items.size < 2 { return items.join("") }
-  "{items[..items.size - 1].join(", ")} and {items[items.size - 1]}"
+  "{items[..items.size - 1].join(", ")} {conjunction} {items[items.size - 1]}"
 }
 
 // A heading with its lines indented below it, or nothing if there are none.

@@ -9,7 +9,7 @@ import ./staffing { Plan, Question, Staffing, is_possible, is_valid, signer }
 // named by its `leaders` entry: the earliest of them. Only leaders have `rivals`.
 pub data Groups { leaders: List<StepId>, rivals: List<BitSet> }
 
-spec fn follows(leaders: [StepId], staffing: Staffing) -> Bool {
+pub spec fn follows(leaders: [StepId], staffing: Staffing) -> Bool {
   every step in 0..leaders.size { signer(staffing, leaders[step]) == signer(staffing, step) }
 }
 
@@ -87,7 +87,7 @@ fn Groups.has_inner_rivals(self) -> Bool {
 }
 
 // A group's candidates are those who are present, and could sign all of its steps.
-fn openings_for(plan: Plan, question: Question, leaders: [StepId]) -> Openings {
+pub fn openings_for(plan: Plan, question: Question, leaders: [StepId]) -> Openings {
   claim every staffing: Staffing {
     if is_valid(plan, question, staffing) and follows(leaders, staffing) { fills(result, staffing) }
   }

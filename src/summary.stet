@@ -1,5 +1,7 @@
 // What the branches add up to.
-import ./report { row, section, table_of }
+import bitset { BitSet }
+import ./procedure { StepId }
+import ./report { any_of, row, section, table_of }
 import ./roster { PersonId }
 import ./staffing { Plan }
 import ./verdict { Staffed, Verdict }
@@ -11,6 +13,7 @@ pub type Summary {
   has_risks: Bool = false,
   has_open_questions: Bool = false,
   branches_needing: Map<PersonId, Int> = Map(),
+  risky_signers: Map<StepId, BitSet> = Map(),
 }
 
 pub table Status | exit_code: u8 | conclusion: Str {
@@ -38,6 +41,9 @@ fn Summary.add_staffed(edit self, found: Staffed) {
   if found.has_risks() { @has_risks = true }
   if found.has_open_questions() { @has_open_questions = true }
   for each in found.absences.indispensable { @branches_needing.increment(each.person) }
+  for trap in found.signatures.singles {
+    @risky_signers.get_or_insert(trap.signed[0].step, BitSet.new()).add(trap.signed[0].person)
+  }
 }
 
 pub fn Summary.branch_count(self) -> Int { @staffed + @impossible + @undecided }
@@ -60,9 +66,21 @@ pub fn Summary.describe(self, plan: Plan) -> Text {
     row(plan.person_name(person), "on {branches(@branches_needing[person])}")
   }))))
 
+  text.add(@describe_risky_signers(plan))
   if @has_open_questions {
     text.add("  Some searches gave up. A higher --effort may settle them.\n")
   }
 
   text + "{@status().conclusion}\n"
+}
+
+// Whoever signs before a choice can't know which branch the batch will take, so this has them all.
+fn Summary.describe_risky_signers(self, plan: Plan) -> Text {
+  rows = @risky_signers.keys().sorted().map(step => {
+    people = @risky_signers[step]
+    remark = if people.has_all(plan.qualified[step]) { " (everyone who is qualified)" } else { "" }
+    row(plan.step_name(step), any_of(plan, people.list()) + remark)
+  })
+
+  section("Risky signers, on at least one branch:", table_of(rows))
 }

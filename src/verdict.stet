@@ -3,12 +3,13 @@ import ./absences { Absences, find_absences, misses_nobody, names_nobody_wrongly
 import ./conflict { find_conflict }
 import ./procedure { StepId }
 import ./search { search }
+import ./signatures { EarlySignatures, are_real, find_early_signatures }
 import ./solver { Budget }
 import ./staffing { Plan, Question, Staffing, is_possible, is_valid }
 
 pub type Verdict = staffed(Staffed) | impossible(conflict: List<StepId>) | undecided
 
-pub data Staffed { example: Staffing, absences: Absences }
+pub data Staffed { example: Staffing, absences: Absences, signatures: EarlySignatures }
 
 // `effort` is how many guesses each search may make.
 pub fn judge(plan: Plan, steps: [StepId], effort: Size) -> Verdict {
@@ -27,17 +28,25 @@ pub fn judge(plan: Plan, steps: [StepId], effort: Size) -> Verdict {
       and misses_nobody(found.absences, plan, steps, plan.people.size)
   }
 
+  // Each warning about early signatures is real.
+  claim if result is :staffed(found) { are_real(found.signatures.singles, plan, steps) }
+
   var budget = Budget { tries: effort }
   match search(plan, Question { steps }, edit budget) {
     :found(example) => {
       absences = find_absences(plan, steps, example, effort)
-      :staffed(Staffed { example, absences })
+      signatures = find_early_signatures(plan, steps, example, effort)
+      :staffed(Staffed { example, absences, signatures })
     }
     :impossible => :impossible(find_conflict(plan, steps, none, effort))
     :undecided => :undecided
   }
 }
 
-pub fn Staffed.has_risks(self) -> Bool { not @absences.indispensable.is_empty() }
+pub fn Staffed.has_risks(self) -> Bool {
+  @absences.indispensable.size + @signatures.singles.size > 0
+}
 
-pub fn Staffed.has_open_questions(self) -> Bool { not @absences.undecided.is_empty() }
+pub fn Staffed.has_open_questions(self) -> Bool {
+  @absences.undecided.size + @signatures.undecided.size > 0
+}

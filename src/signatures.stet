@@ -1,0 +1,69 @@
+// Finds the permitted signatures that would leave a batch stuck on a branch.
+import bitset { BitSet }
+import ./procedure { StepId }
+import ./search { Groups, openings_for }
+import ./solver { Budget, Openings }
+import ./staffing { Plan, Question, Signature, Staffing }
+import ./traps { Trap, fate_of, is_real }
+
+// `singles` has each signature that's a trap by itself.
+pub data EarlySignatures { singles: List<Trap> = [], undecided: List<Signature> = [] }
+
+pub spec fn are_real(traps: [Trap], plan: Plan, steps: [StepId]) -> Bool {
+  every trap in traps { is_real(trap, plan, steps) }
+}
+
+pub fn find_early_signatures(
+  plan: Plan,
+  steps: [StepId],
+  example: Staffing,
+  effort: Size,
+) -> EarlySignatures {
+  claim are_real(result.singles, plan, steps)
+
+  var found = EarlySignatures {}, harmless = Harmless(plan, steps)
+  harmless.learn_from(example)
+  for step in steps {
+    invariant are_real(found.singles, plan, steps)
+
+    for person in plan.qualified[step].list() {
+      invariant are_real(found.singles, plan, steps)
+
+      signature = Signature { step, person }
+      if harmless.has(signature) { continue }
+
+      var budget = Budget { tries: effort }
+      match take fate_of(plan, steps, [signature], edit budget) {
+        :harmless(staffing) => harmless.learn_from(staffing)
+        :forbidden => {}
+        :trap(trap) => found.singles.push(trap)
+        :undecided => found.undecided.push(signature)
+      }
+    }
+  }
+
+  found
+}
+
+// The signatures that are known to be part of some staffing, which saves a search for each.
+// `signers` is indexed by a group's leader.
+type Harmless { groups: Groups, openings: Openings, signers: List<BitSet> }
+
+fn Harmless.new(plan: Plan, steps: [StepId]) -> Harmless {
+  groups = Groups.of(plan, Question { steps })
+  openings = openings_for(plan, Question { steps }, groups.leaders)
+  Harmless { groups, openings, signers: List.filled(plan.procedure.steps.size, BitSet.new()) }
+}
+
+fn Harmless.has(self, signature: Signature) -> Bool {
+  @signers[@groups.leaders[signature.step]].has(signature.person)
+}
+
+// Any candidate who has none of a group's rivals could take that group over.
+fn Harmless.learn_from(edit self, staffing: Staffing) {
+  for leader, candidates in @openings {
+    var free = copy candidates
+    for rival in @groups.rivals[leader].iter() { free.remove(staffing[rival]) }
+    @signers[leader].add_all(free)
+  }
+}
