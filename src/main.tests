@@ -149,6 +149,29 @@ test "a signer who suits only one option is warned about on the other" with scen
   })
 }
 
+test "signatures that are only harmful together are reported" with scenarios {
+  procedure = "step a: anyone;step b: anyone;step release: QP;different release: a, b"
+  with_tool(() => {
+    expect check(procedure, "Ana:;Ben: QP;Cy: QP") == printed(3, """
+      Branch 1: can be staffed
+        For example:
+          a        Ana
+          b        Ana
+          release  Ben
+        Combinations that would leave a batch stuck, for example:
+          If Ben signs "a" and Cy signs "b", nobody is left for "release".
+
+      Summary: 1 of 1 branch can be staffed
+        Risky combinations of signatures on 1 branch.
+      A batch could get stuck.
+      """)
+
+    hurried = check(procedure, "Ana:;Ben: QP;Cy: QP", "--effort 0")
+    expect hurried.stdout.contains(`The search for signatures that block "release" gave up.`)
+    expect hurried.exit_code == 4
+  })
+}
+
 test "a mistake is reported with its file and line" with scenarios {
   with_tool(() => {
     expect check("step a: x;same a, b", "Ana: x") == refused(`procedure:2: there's no step "b"`)

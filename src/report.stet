@@ -61,7 +61,18 @@ fn describe_signatures(plan: Plan, branch: Branch, found: EarlySignatures) -> Te
     undecided.push("The search in which {who} signs {quoted(plan, step)} gave up.")
   }
 
+  for step in found.undecided_steps {
+    undecided.push("The search for signatures that block {quoted(plan, step)} gave up.")
+  }
+
+  combinations = found.combinations.map(trap => {
+    signings =
+      trap.signed.map(each => "{plan.person_name(each.person)} signs {quoted(plan, each.step)}")
+    "If {listed(signings, "and")}, {consequence(plan, branch, trap)}."
+  })
+
   section("Early signatures that would leave a batch stuck:", singles)
+    + section("Combinations that would leave a batch stuck, for example:", combinations)
     + section("Undecided signatures:", undecided)
 }
 

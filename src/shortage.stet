@@ -39,7 +39,7 @@ fn clique_around(rivals: [BitSet], start: StepId, others: [StepId]) -> List<Step
 
 // Matches as many of the steps as possible with a person each, and returns the steps that compete
 // with one that's left over. By Hall's theorem, they outnumber their candidates.
-fn crowded_part(openings: Openings, steps: [StepId]) -> List<StepId> {
+pub fn crowded_part(openings: Openings, steps: [StepId]) -> List<StepId> {
   // The nodes are the steps, the source, the sink and then the people.
   (source, sink, first_person) = (steps.size, steps.size + 1, steps.size + 2)
   var edges = List<(Int, Int)>(), people = BitSet.new()

@@ -1,13 +1,20 @@
 // Finds the permitted signatures that would leave a batch stuck on a branch.
 import bitset { BitSet }
+import ./combinations { find_blocking }
 import ./procedure { StepId }
 import ./search { Groups, openings_for }
 import ./solver { Budget, Openings }
 import ./staffing { Plan, Question, Signature, Staffing }
 import ./traps { Trap, fate_of, is_real }
 
-// `singles` has each signature that's a trap by itself.
-pub data EarlySignatures { singles: List<Trap> = [], undecided: List<Signature> = [] }
+// `singles` has each signature that's a trap by itself, and `combinations` has examples of traps
+// that take several. The search for those gave up on `undecided_steps`.
+pub data EarlySignatures {
+  singles: List<Trap> = [],
+  undecided: List<Signature> = [],
+  combinations: List<Trap> = [],
+  undecided_steps: List<StepId> = [],
+}
 
 pub spec fn are_real(traps: [Trap], plan: Plan, steps: [StepId]) -> Bool {
   every trap in traps { is_real(trap, plan, steps) }
@@ -19,10 +26,38 @@ pub fn find_early_signatures(
   example: Staffing,
   effort: Size,
 ) -> EarlySignatures {
+  claim are_real(result.singles, plan, steps) and are_real(result.combinations, plan, steps)
+
+  var harmless = Harmless(plan, steps)
+  harmless.learn_from(example)
+  singles = find_singles(plan, steps, edit harmless, effort)
+
+  var viable = harmless.groups.leaders.map(leader => harmless.signers[leader])
+  for signature in singles.undecided { viable[signature.step].add(signature.person) }
+
+  var combinations = List<Trap>(), undecided_steps = List<StepId>()
+  for at, step in steps {
+    invariant are_real(combinations, plan, steps)
+
+    match take find_blocking(plan, steps, viable, at, effort) {
+      :found(trap) => combinations.push_unique(trap)
+      :impossible => {}
+      :undecided => undecided_steps.push(step)
+    }
+  }
+
+  EarlySignatures { ..singles, combinations, undecided_steps }
+}
+
+fn find_singles(
+  plan: Plan,
+  steps: [StepId],
+  edit harmless: Harmless,
+  effort: Size,
+) -> EarlySignatures {
   claim are_real(result.singles, plan, steps)
 
-  var found = EarlySignatures {}, harmless = Harmless(plan, steps)
-  harmless.learn_from(example)
+  var found = EarlySignatures {}
   for step in steps {
     invariant are_real(found.singles, plan, steps)
 

@@ -10,6 +10,7 @@ pub type Summary {
   staffed: Int = 0,
   impossible: Int = 0,
   undecided: Int = 0,
+  with_combinations: Int = 0,
   has_risks: Bool = false,
   has_open_questions: Bool = false,
   branches_needing: Map<PersonId, Int> = Map(),
@@ -40,6 +41,7 @@ fn Summary.add_staffed(edit self, found: Staffed) {
   @staffed += 1
   if found.has_risks() { @has_risks = true }
   if found.has_open_questions() { @has_open_questions = true }
+  if not found.signatures.combinations.is_empty() { @with_combinations += 1 }
   for each in found.absences.indispensable { @branches_needing.increment(each.person) }
   for trap in found.signatures.singles {
     @risky_signers.get_or_insert(trap.signed[0].step, BitSet.new()).add(trap.signed[0].person)
@@ -67,6 +69,10 @@ pub fn Summary.describe(self, plan: Plan) -> Text {
   }))))
 
   text.add(@describe_risky_signers(plan))
+  if @with_combinations > 0 {
+    text.add("  Risky combinations of signatures on {branches(@with_combinations)}.\n")
+  }
+
   if @has_open_questions {
     text.add("  Some searches gave up. A higher --effort may settle them.\n")
   }

@@ -29,7 +29,10 @@ pub fn judge(plan: Plan, steps: [StepId], effort: Size) -> Verdict {
   }
 
   // Each warning about early signatures is real.
-  claim if result is :staffed(found) { are_real(found.signatures.singles, plan, steps) }
+  claim if result is :staffed(found) {
+    are_real(found.signatures.singles, plan, steps)
+      and are_real(found.signatures.combinations, plan, steps)
+  }
 
   var budget = Budget { tries: effort }
   match search(plan, Question { steps }, edit budget) {
@@ -44,9 +47,9 @@ pub fn judge(plan: Plan, steps: [StepId], effort: Size) -> Verdict {
 }
 
 pub fn Staffed.has_risks(self) -> Bool {
-  @absences.indispensable.size + @signatures.singles.size > 0
+  @absences.indispensable.size + @signatures.singles.size + @signatures.combinations.size > 0
 }
 
 pub fn Staffed.has_open_questions(self) -> Bool {
-  @absences.undecided.size + @signatures.undecided.size > 0
+  @absences.undecided.size + @signatures.undecided.size + @signatures.undecided_steps.size > 0
 }

@@ -39,3 +39,44 @@ test "the single traps are the permitted signatures that no staffing has" (seed:
 
   expect found.signatures.singles == expected
 }
+
+// Whether a batch can get stuck even though it avoids every single trap.
+fn has_hidden_dead_end(world: World, singles: [Trap]) -> Bool {
+  staffings = world.staffings()
+  world.steps().any(count => {
+    world.histories(count).any(history => {
+      singles.all(trap => trap.signed.all(each => history.get(each.step) != each.person))
+        and not staffings.any(signers => signers[..count] == history)
+    })
+  })
+}
+
+fn check_combinations(world: World, effort: Size) {
+  :staffed(found) = judge(world.plan(), world.steps(), effort) else return
+  signatures = found.signatures
+  is_decided = signatures.undecided.is_empty() and signatures.undecided_steps.is_empty()
+  if effort == 1000 { expect is_decided }
+  if is_decided and has_hidden_dead_end(world, signatures.singles) {
+    expect not signatures.combinations.is_empty()
+  }
+
+  for trap in signatures.combinations {
+    expect trap.stuck_at == world.reach(trap.signed) and trap.stuck_at < world.size()
+    for spared in trap.signed {
+      expect spared.step < trap.stuck_at
+      if is_decided {
+        expect world.reach(trap.signed.filter(each => each != spared)) == world.size()
+      }
+    }
+  }
+}
+
+test "a dead end that takes several signatures is found, with none to spare" (seed: Int) {
+  check_combinations(World.random(seed), each_effort())
+}
+
+// Only about one world in thirteen has such a dead end.
+test "the same holds of many more worlds" {
+  set_time_limit(120s)
+  for seed in 0..5000 { check_combinations(World.random(seed), 1000) }
+}
