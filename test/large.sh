@@ -1,0 +1,48 @@
+#!/bin/sh
+# Runs the built program on procedures that are far larger or tighter than a department's. None may
+# leave a search undecided.
+set -eu
+
+# check EXIT_CODE TEXT runs the program on the files procedure and roster.
+check() {
+  code=0
+  "$PROGRAM" procedure roster > out || code=$?
+  [ "$code" = "$1" ] || { echo "expected exit code $1, but got $code"; exit 1; }
+  grep -qF -- "$2" out || { echo "expected '$2' in: $(tail out)"; exit 1; }
+  if grep 'gave up' out; then exit 1; fi
+}
+
+expect_count() {
+  count=$(grep -cF -- "$2" out)
+  [ "$count" = "$1" ] || { echo "expected $1 lines with '$2', but got $count"; exit 1; }
+}
+
+# Forty steps that all need different signers take exactly forty people.
+{
+  seq 40 | sed 's/.*/step s&: anyone/'
+  echo "different $(seq -f 's%g' -s ', ' 40)"
+} > procedure
+seq -f 'p%g:' 40 > roster
+check 3 '1 of 1 branch can be staffed'
+expect_count 40 'Without p'
+seq -f 'p%g:' 39 > roster
+check 1 'IMPOSSIBLE'
+
+# A thousand steps and 500 people, of whom eight can release a batch that they didn't work on.
+{
+  for i in $(seq 500); do
+    printf 'step do %s: operator\nstep verify %s: operator\n' "$i" "$i"
+    printf 'different do %s, verify %s, release\n' "$i" "$i"
+  done
+  echo 'step release: QP'
+} > procedure
+{ seq -f 'p%g: operator' 492; seq -f 'q%g: operator, QP' 8; } > roster
+check 3 'and q8 signs "verify 4", nobody is left for "release".'
+
+# Twelve choices in a row make 4,096 branches.
+for i in $(seq 12); do
+  printf 'step do %s: operator\nchoice deviation %s\noption no\noption yes\n' "$i" "$i"
+  printf 'step investigate %s: operator\ndifferent do %s, investigate %s\nend\n' "$i" "$i" "$i"
+done > procedure
+seq -f 'p%g: operator' 50 > roster
+check 0 'Summary: 4,096 of 4,096 branches can be staffed'
