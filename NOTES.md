@@ -20,3 +20,19 @@
    after them.
 6. An all-clear can be trusted: no one person's absence, and no run of permitted signatures, leaves
    a batch stuck. A search that gives up is reported as undecided, and never as safe or impossible.
+
+## Other rules
+- Absences are tried one person at a time, and only on branches that can be staffed. So are early
+  signatures, which assume that everyone is present.
+- A combination of signatures is an example. At most one is given for each step that can be blocked,
+  so ruling it out may reveal another.
+- A signature counts as permitted if some run of permitted signatures allows it, even a run that's
+  already doomed. So one unsuitable person may be listed for several steps that share a signer.
+- Names that differ only in case, spacing, invisible characters or how an accent was typed are the
+  same name. A person can't be listed twice, and two steps can't share a name, even in different
+  options.
+- A qualification that nobody holds isn't an input error. It makes its step's branches impossible.
+- A restriction between exclusive steps is accepted, and has no effect.
+- A restriction that's written inside an option is refused if it relates two steps that are both
+  outside that option.
+- A procedure needs at least one step, and a choice at least two options. A roster may be empty.

@@ -26,6 +26,19 @@ const weighing = "step weigh: operator;step verify: operator;different weigh, ve
 const two_operators = "Ana: operator;Ben: operator"
 const three_operators = "{two_operators};Cy: operator"
 
+const example_procedure: [u8] = embed "../examples/tablets.procedure"
+const example_roster: [u8] = embed "../examples/day-shift.roster"
+const example_report: [u8] = embed "../examples/tablets.report"
+
+test "the README's example" with scenarios {
+  with_tool(() => {
+    write_file("procedure", example_procedure)
+    write_file("roster", example_roster)
+    expect run_command("procedure roster")
+      == CommandResult { exit_code: 1, stdout: example_report.utf8_lossy() }
+  })
+}
+
 test "a procedure with people to spare is all clear" with scenarios {
   with_tool(() => {
     expect check(weighing, three_operators) == printed(0, """
