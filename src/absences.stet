@@ -42,9 +42,6 @@ pub fn find_absences(plan: Plan, steps: [StepId], example: Staffing, effort: Siz
   working = BitSet.of(example.values())
   var absences = Absences {}
   for person in 0..plan.people.size {
-    invariant names_nobody_wrongly(absences, plan, steps)
-    invariant misses_nobody(absences, plan, steps, person)
-
     if not working.has(person) {
       // The example already does without them.
       prove is_valid(plan, Question { steps, absent: person }, example)

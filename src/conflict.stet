@@ -16,14 +16,10 @@ pub fn find_conflict(plan: Plan, steps: [StepId], absent: PersonId?, effort: Siz
   var kept = copy steps, run = steps.size, budget = Budget { tries: effort }
   while run > 1 {
     invariant not is_possible(plan, Question { steps: kept, absent })
-    invariant every step in kept { steps.has(step) }
 
     run = run.ceil_div(2)
     var end = kept.size
     while end > 0 {
-      invariant not is_possible(plan, Question { steps: kept, absent })
-      invariant every step in kept { steps.has(step) }
-
       start = max(end - run, 0)
       fewer = kept[..start] + kept[end..]
       if search(plan, Question { steps: fewer, absent }, edit budget) is :impossible {

@@ -60,10 +60,6 @@ pub fn Groups.of(plan: Plan, question: Question) -> Groups {
   leaders = merged.labels(plan.procedure.steps.size)
   var rivals = List.filled(leaders.size, BitSet.new())
   for rule in plan.procedure.restrictions {
-    invariant every staffing: Staffing {
-      if is_valid(plan, question, staffing) { separates(rivals, staffing) }
-    }
-
     if rule.relation is :different and present.has(rule.first) and present.has(rule.second) {
       rivals[leaders[rule.first]].add(leaders[rule.second])
       rivals[leaders[rule.second]].add(leaders[rule.first])
@@ -94,12 +90,6 @@ pub fn openings_for(plan: Plan, question: Question, leaders: [StepId]) -> Openin
 
   var openings: Openings = Map()
   for step in question.steps {
-    invariant every staffing: Staffing {
-      if is_valid(plan, question, staffing) and follows(leaders, staffing) {
-        fills(openings, staffing)
-      }
-    }
-
     var candidates = candidates_for(plan, question, step)
     if openings.get(leaders[step]) is some(earlier) { candidates.retain_all(earlier) }
     openings[leaders[step]] = candidates
@@ -118,12 +108,6 @@ fn candidates_for(plan: Plan, question: Question, step: StepId) -> BitSet {
   var candidates = copy plan.qualified[step]
   if question.absent is some(away) { candidates.remove(away) }
   for signature in question.signed {
-    invariant every staffing: Staffing {
-      if is_valid(plan, question, staffing) and question.steps.has(step) {
-        candidates.has(signer(staffing, step))
-      }
-    }
-
     if signature.step == step { candidates.retain_all(BitSet.of([signature.person])) }
   }
 

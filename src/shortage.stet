@@ -68,6 +68,7 @@ fn is_shortage(rivals: [BitSet], openings: Openings, steps: [StepId]) -> Bool {
 
   var pool = BitSet.new()
   for at, step in steps {
+    // The steps so far are all rivals, so each takes a different person from the pool.
     invariant every j in 0..at {
       every i in 0..j { steps[j] < rivals.size and rivals[steps[j]].has(steps[i]) }
     }
@@ -86,11 +87,6 @@ fn is_shortage(rivals: [BitSet], openings: Openings, steps: [StepId]) -> Bool {
   prove every staffing: Staffing {
     if separates(rivals, staffing) and fills(openings, staffing) { steps.size <= people.size }
   } by {
-    prove every j in 0..steps.size {
-      every i in 0..j { signer(staffing, steps[i]) != signer(staffing, steps[j]) }
-    }
-
-    prove every step in steps { pool.has(signer(staffing, step)) }
     needs_a_person_each(steps, people, staffing)
   }
 

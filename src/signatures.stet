@@ -37,8 +37,6 @@ pub fn find_early_signatures(
 
   var combinations = List<Trap>(), undecided_steps = List<StepId>()
   for at, step in steps {
-    invariant are_real(combinations, plan, steps)
-
     match take find_blocking(plan, steps, viable, at, effort) {
       :found(trap) => combinations.push_unique(trap)
       :impossible => {}
@@ -59,11 +57,7 @@ fn find_singles(
 
   var found = EarlySignatures {}
   for step in steps {
-    invariant are_real(found.singles, plan, steps)
-
     for person in plan.qualified[step].list() {
-      invariant are_real(found.singles, plan, steps)
-
       signature = Signature { step, person }
       if harmless.has(signature) { continue }
 

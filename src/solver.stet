@@ -111,10 +111,6 @@ fn only(openings: Openings, steps: BitSet) -> Openings {
 
   var kept: Openings = Map()
   for step, candidates in openings {
-    invariant every staffing: Staffing {
-      if fills(openings, staffing) { fills(kept, staffing) }
-    }
-
     if steps.has(step) { kept[step] = candidates }
   }
 

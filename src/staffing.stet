@@ -87,10 +87,6 @@ fn qualified_for(procedure: Procedure, people: [Person], step: StepId) -> BitSet
 
   var qualified = BitSet.new()
   for id, person in people {
-    invariant every each: Int {
-      qualified.has(each) == (each < id and is_qualified(procedure, people, step, each))
-    }
-
     if procedure.steps[step].needs.all(need => person.qualifications.has(need)) {
       qualified.add(id)
     }

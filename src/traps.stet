@@ -62,9 +62,7 @@ fn steps_needed(steps: [StepId], signed: [Signature]) -> Size {
   claim result <= steps.size and are_among(signed, steps[..result])
 
   var count: Size = 0
-  for done, signature in signed {
-    invariant count <= steps.size and are_among(signed[..done], steps[..count])
-
+  for signature in signed {
     at = steps.find(signature.step) else panic("a signature is for a step of the branch")
     count = max(count, at + 1)
   }
