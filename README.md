@@ -124,7 +124,7 @@ didn't.
 **Only tested:**
 - That no dangerous signature is missed. Every single one is listed, and if a batch that avoids those
   can still get stuck, so is at least one combination. This is compared with a model that tries
-  every history, on thousands of small procedures.
+  every history, on small random procedures.
 - That searches finish, and that explanations have no step or signature to spare.
 - Reading the files, listing every branch with all of its steps, the report's words and summary,
   and the exit code.
