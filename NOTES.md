@@ -9,6 +9,8 @@
   step to different people. A signer who suits only some options is warned about on the others.
 - **What makes a signature "permitted"?** It's taken to mean that the signer is qualified, and breaks
   no restriction with a step that's already signed. Nobody is expected to look ahead.
+- **Should a comment be allowed after other text at all?** It still is. `press #2` and `press # 2`
+  are refused, but `line # B` can't be told from `line` and a comment, and is read as that.
 
 ## Rules that must always hold
 1. An example assignment gives every step of its branch to a qualified person, and keeps every
@@ -20,6 +22,7 @@
    after them.
 6. An all-clear can be trusted: no one person's absence, and no run of permitted signatures, leaves
    a batch stuck. A search that gives up is reported as undecided, and never as safe or impossible.
+7. Reading drops nothing but comments. Text that could be either a comment or a rule is refused.
 
 ## Other rules
 - Absences are tried one person at a time, and only on branches that can be staffed. So are early

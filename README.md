@@ -77,9 +77,14 @@ This roster can't staff the procedure.
 ```
 
 ## Writing the files
-Both are UTF-8 text. `#` starts a comment, and indentation is ignored. A name may have spaces, but no
-comma or colon, and its case doesn't matter. Keywords are in lower case. A roster has one line for
-each person, `NAME: QUALIFICATION, ...`. A procedure has these lines:
+Both are UTF-8 text. Indentation is ignored, and keywords are in lower case. A name may have spaces,
+but no comma, colon or `#`, and its case doesn't matter.
+
+`#` starts a comment. One that could be meant as part of a name is refused, so write `press 2` for
+`press #2`. After other text, a comment needs a space on each side of its `#`, and can't begin with a
+number. A line can't begin with `#` and a digit.
+
+A roster has one line for each person, `NAME: QUALIFICATION, ...`. A procedure has these lines:
 
 | Line | Meaning |
 |-|-|

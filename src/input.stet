@@ -15,8 +15,7 @@ pub fn Line.error(self, message: Str) -> InputError { InputError { line_number: 
 pub fn read_lines(source: Str) -> List<Line> {
   var lines = List<Line>()
   for index, raw in source.trim_prefix("\u{feff}").lines() {
-    (content, _) = raw.cut('#')
-    line = Line { number: index + 1, text: unicode.words(content).join(" ") }
+    line = Line { number: index + 1, text: unicode.words(raw).join(" ") }.without_comment()
 
     // Such a character could pass one person off as two, or garble the report.
     for c in line.text.chars {
@@ -28,6 +27,26 @@ pub fn read_lines(source: Str) -> List<Line> {
 
   lines
 }
+
+// A "#" that could be part of a name, as in "press #2", is refused. Taken as a comment, it would
+// drop the rest of a rule without a word.
+fn Line.without_comment(self) -> Line {
+  (content, some(marked)) = @text.cut('#') else return self
+  comment = marked.trim_chars("#")
+  is_whole_line = content.is_empty()
+  stands_alone = content.ends_with(" ") and (comment.is_empty() or comment.starts_with(" "))
+  if starts_with_digit(if is_whole_line { comment } else { comment.trim() }) {
+    fail @error("a name can't have a \"#\", and a comment here can't begin with a number")
+  }
+
+  if not is_whole_line and not stands_alone {
+    fail @error("a name can't have a \"#\", and a comment here needs a space on each side of it")
+  }
+
+  Line { number: @number, text: content.trim() }
+}
+
+fn starts_with_digit(text: Str) -> Bool { text.chars.first() is some(c) and unicode.is_digit(c) }
 
 // Two spellings that differ only in case, or in ways that can't be seen, have the same key.
 fn key_of(name: Str) -> Text {
@@ -57,6 +76,19 @@ pub fn Line.names(self, part: Str) -> List<Name> { part.split(',').map(each => @
 test "comments, blank lines and extra space are dropped" {
   expect read_lines("\u{feff}# title\r\n\r\n \ta \u{a0} b # note\r\nc")
     == [Line { number: 3, text: "a b" }, Line { number: 4, text: "c" }]
+}
+
+test "a # that could be part of a name is refused" {
+  name =
+    each("press #2", "press # 2", "press ##2", "press#2", "line #b", "C#", "C# coder", "b #, c")
+  expect read_lines("a\nx: {name}{each("", " # note")}") fails InputError { line_number: 2, .. }
+  expect read_lines("a\n #12: operator") fails InputError { line_number: 2, .. }
+}
+
+test "any other # starts a comment" {
+  whole_line = each("#", "#step b: x", "## Weighing", "# 1. Weighing", "  # on press #2")
+  ending = each(" #", "\t#\tnote", " ## note", " # on press #2")
+  expect read_lines("{whole_line}\na{ending}") == [Line { number: 2, text: "a" }]
 }
 
 test "control characters are refused" {

@@ -197,6 +197,16 @@ test "a mistake is reported with its file and line" with scenarios {
   })
 }
 
+test "a qualification isn't cut short at a #" with scenarios {
+  problem = `a name can't have a "#", and a comment here can't begin with a number`
+  with_tool(() => {
+    expect check("step weigh: press #2", "A: press #1;B: press #1")
+      == refused("procedure:1: {problem}")
+    expect check("step weigh: press", "A: press #1;B: press #1") == refused("roster:1: {problem}")
+    expect check("step weigh: press 2", "A: press 1;B: press 1").exit_code == 1
+  })
+}
+
 test "a report that couldn't be written doesn't pass for an all-clear" with scenarios {
   with_tool(() => {
     write_inputs(weighing, three_operators)
