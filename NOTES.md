@@ -34,6 +34,8 @@
 - Names that differ only in case, spacing, invisible characters or how an accent was typed are the
   same name. A person can't be listed twice, and two steps can't share a name, even in different
   options.
+- Lines end with LF or CR LF. Any other line break in the middle of a line, even in a comment, is
+  refused, since an editor may show what follows it as a rule.
 - A qualification that nobody holds isn't an input error. It makes its step's branches impossible.
 - A restriction between exclusive steps is accepted, and has no effect.
 - A restriction that's written inside an option is refused if it relates two steps that are both

@@ -15,7 +15,14 @@ pub fn Line.error(self, message: Str) -> InputError { InputError { line_number: 
 pub fn read_lines(source: Str) -> List<Line> {
   var lines = List<Line>()
   for index, raw in source.trim_prefix("\u{feff}").lines() {
-    line = Line { number: index + 1, text: unicode.words(raw).join(" ") }.without_comment()
+    whole = Line { number: index + 1, text: unicode.words(raw).join(" ") }
+
+    // An editor may show what follows as a line of its own, while here it could be in a comment.
+    if unicode.trim(raw).chars.any(is_line_break) {
+      fail whole.error("this line has a line break other than LF or CR LF")
+    }
+
+    line = whole.without_comment()
 
     // Such a character could pass one person off as two, or garble the report.
     for c in line.text.chars {
@@ -26,6 +33,10 @@ pub fn read_lines(source: Str) -> List<Line> {
   }
 
   lines
+}
+
+fn is_line_break(c: Char) -> Bool {
+  c is '\r' | '\u{b}' | '\u{c}' | '\u{85}' | '\u{2028}' | '\u{2029}'
 }
 
 // A "#" that could be part of a name, as in "press #2", is refused. Taken as a comment, it would
@@ -89,6 +100,16 @@ test "any other # starts a comment" {
   whole_line = each("#", "#step b: x", "## Weighing", "# 1. Weighing", "  # on press #2")
   ending = each(" #", "\t#\tnote", " ## note", " # on press #2")
   expect read_lines("{whole_line}\na{ending}") == [Line { number: 2, text: "a" }]
+}
+
+test "a rule can't be lost behind an unusual line break" {
+  line_break = each("\r", "\u{b}", "\u{c}", "\u{85}", "\u{2028}", "\u{2029}")
+  expect read_lines("a\n{each("# rules", "b")}{line_break}different a, b") fails InputError {
+    line_number: 2,
+    ..,
+  }
+
+  expect read_lines("{line_break}a{line_break}\r\n") == [Line { number: 1, text: "a" }]
 }
 
 test "control characters are refused" {
