@@ -1,5 +1,6 @@
 // These tests run the real main on a simulated machine.
 import server/scenarios { CommandResult, run_command, start_command, write_file }
+import ./department { Department }
 
 fn with_tool(scene: fn()) { scenarios.run(main, autostart: false, scene) }
 
@@ -213,5 +214,29 @@ test "a report that couldn't be written doesn't pass for an all-clear" with scen
     process = start_command("procedure roster")
     process.close_output()
     expect process.wait_for_exit(1m) == 2
+  })
+}
+
+fn check_drawn(drawn: Department, options: Str = "") -> CommandResult {
+  check(drawn.procedure(), drawn.roster(), options)
+}
+
+test "a drawn department gets the exit code that trying everything gives" (seed: Int)
+    with scenarios {
+  drawn = Department.random(seed)
+  with_tool(() => { expect check_drawn(drawn).exit_code == drawn.exit_code() })
+}
+
+test "the same holds of many more departments, with each of the outcomes" with scenarios {
+  set_time_limit(120s)
+  with_tool(() => {
+    var outcomes = Map<u8, Int>()
+    for seed in 0..2000 {
+      drawn = Department.random(seed)
+      expect check_drawn(drawn).exit_code == drawn.exit_code()
+      if drawn.routes.size > 1 { outcomes.increment(drawn.exit_code()) }
+    }
+
+    expect outcomes[0] >= 200 and outcomes[1] >= 200 and outcomes[3] >= 200
   })
 }

@@ -58,6 +58,20 @@ pub fn World.histories(self, count: Int) -> List<List<Size>> {
 
 pub fn World.staffings(self) -> List<List<Size>> { @histories(@size()) }
 
+pub fn World.indispensable(self) -> List<Size> {
+  staffings = @staffings()
+  List.filled_by(@people, id => Size(id)).filter(id => staffings.all(signers => signers.has(id)))
+}
+
+// Whether some permitted signatures, with none of `avoided`, leave nobody for the next step.
+pub fn World.can_get_stuck(self, avoided: [Signature]) -> Bool {
+  @steps().any(count => {
+    @histories(count).any(history => {
+      avoided.all(each => history.get(each.step) != each.person) and @permitted(history).is_empty()
+    })
+  })
+}
+
 // The most steps that a batch can get signed, if these people sign these steps when they come up.
 pub fn World.reach(self, signed: [Signature]) -> Size {
   for count in reverse 1..=@size() {
