@@ -1,6 +1,7 @@
 // These tests run the real main on a simulated machine.
 import server/scenarios { CommandResult, run_command, start_command, write_file }
 import ./department { Department }
+import ./expected { check_report }
 
 fn with_tool(scene: fn()) { scenarios.run(main, autostart: false, scene) }
 
@@ -221,10 +222,16 @@ fn check_drawn(drawn: Department, options: Str = "") -> CommandResult {
   check(drawn.procedure(), drawn.roster(), options)
 }
 
-test "a drawn department gets the exit code that trying everything gives" (seed: Int)
-    with scenarios {
-  drawn = Department.random(seed)
-  with_tool(() => { expect check_drawn(drawn).exit_code == drawn.exit_code() })
+// Returns the exit code.
+fn compare_with_model(drawn: Department) -> u8 {
+  ended = check_drawn(drawn)
+  expect ended.exit_code == drawn.exit_code() and ended.stderr == ""
+  check_report(drawn, ended.stdout)
+  drawn.exit_code()
+}
+
+test "a drawn department gets the report that trying everything gives" (seed: Int) with scenarios {
+  with_tool(() => { _ = compare_with_model(Department.random(seed)) })
 }
 
 test "the same holds of many more departments, with each of the outcomes" with scenarios {
@@ -233,10 +240,33 @@ test "the same holds of many more departments, with each of the outcomes" with s
     var outcomes = Map<u8, Int>()
     for seed in 0..2000 {
       drawn = Department.random(seed)
-      expect check_drawn(drawn).exit_code == drawn.exit_code()
-      if drawn.routes.size > 1 { outcomes.increment(drawn.exit_code()) }
+      exit_code = compare_with_model(drawn)
+      if drawn.routes.size > 1 { outcomes.increment(exit_code) }
     }
 
     expect outcomes[0] >= 200 and outcomes[1] >= 200 and outcomes[3] >= 200
+  })
+}
+
+test "a report that's made in a hurry is either complete, or says that it isn't" with scenarios {
+  set_time_limit(120s)
+  with_tool(() => {
+    var unfinished = 0
+    for seed in 0..2000 {
+      drawn = Department.random(seed)
+      hurried = check_drawn(drawn, "--effort {seed % 2}")
+      if not hurried.stdout.contains(" gave up.\n") {
+        expect hurried.exit_code == drawn.exit_code()
+        check_report(drawn, hurried.stdout)
+        continue
+      }
+
+      unfinished += 1
+      expect hurried.stdout.contains("Some searches gave up.")
+      expect not hurried.stdout.contains("All clear.")
+      expect (hurried.exit_code, drawn.exit_code()) is (1, 1) | (3, 1 | 3) | (4, _)
+    }
+
+    expect unfinished >= 50
   })
 }

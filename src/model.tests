@@ -63,6 +63,13 @@ pub fn World.indispensable(self) -> List<Size> {
   List.filled_by(@people, id => Size(id)).filter(id => staffings.all(signers => signers.has(id)))
 }
 
+// The permitted signatures that no finished batch has.
+pub fn World.risky_signatures(self) -> List<Signature> {
+  @steps()
+    .flat_map(step => @qualified[step].map(person => Signature { step, person }))
+    .filter(signature => signature.step < @reach([signature]) < @size())
+}
+
 // Whether some permitted signatures, with none of `avoided`, leave nobody for the next step.
 pub fn World.can_get_stuck(self, avoided: [Signature]) -> Bool {
   @steps().any(count => {
