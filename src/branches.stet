@@ -1,8 +1,12 @@
 // The routes that a batch can take through a procedure's choices.
 import ./procedure { Decision, Procedure, StepId }
+import ./routes {
+  are_steps_of, skips_nothing, comes_last, decides_properly, is_route, leads_to, parts_earlier_at,
+  precedes, takes_last_options,
+}
 
 // `options` has the option that's taken at each choice, or none if the choice isn't reached.
-pub type Branch { options: List<Size?>, pub readonly steps: List<StepId> }
+pub type Branch { pub readonly options: List<Size?>, pub readonly steps: List<StepId> }
 
 pub spec fn has_no_exclusive_steps(procedure: Procedure, steps: [StepId]) -> Bool {
   every a in steps {
@@ -14,7 +18,14 @@ pub spec fn has_no_exclusive_steps(procedure: Procedure, steps: [StepId]) -> Boo
   }
 }
 
+// The branch is a route through the procedure, and has just that route's steps.
+pub spec fn is_branch(procedure: Procedure, branch: Branch) -> Bool {
+  is_route(procedure, branch.options) and are_steps_of(procedure, branch.options, branch.steps)
+}
+
 fn is_reached(path: [Decision], options: [Size?]) -> Bool {
+  claim result == leads_to(options, path)
+
   path.all(
     decision => decision.choice < options.size and options[decision.choice] == decision.option
   )
@@ -22,9 +33,16 @@ fn is_reached(path: [Decision], options: [Size?]) -> Bool {
 
 // Goes on from the options that are given, taking the first one at each later choice.
 fn Branch.starting_with(procedure: Procedure, take options: List<Size?>) -> Branch {
-  claim has_no_exclusive_steps(procedure, result.steps)
+  proved require decides_properly(procedure, options)
+  claim has_no_exclusive_steps(procedure, result.steps) and is_branch(procedure, result)
+  claim (old options).is_prefix_of(result.options)
+  claim every id in (old options).size..result.options.size { (result.options[id] else 0) == 0 }
 
-  for choice in procedure.choices[options.size..] {
+  for at, choice in procedure.choices[options.size..] {
+    invariant options.size == (old options).size + at and (old options).is_prefix_of(options)
+    invariant decides_properly(procedure, options)
+    invariant every id in (old options).size..options.size { (options[id] else 0) == 0 }
+
     options.push(if is_reached(choice.path, options) { 0 } else { none })
   }
 
@@ -40,20 +58,57 @@ pub fn Branch.first(procedure: Procedure) -> Branch {
   // No branch has steps from two options of one choice.
   claim has_no_exclusive_steps(procedure, result.steps)
 
+  // It's a whole route, and no route comes before it.
+  claim is_branch(procedure, result)
+  claim every route: List<Size?> { not precedes(route, result.options) }
+
   Branch.starting_with(procedure, [])
 }
 
 // There can be very many branches, so they're made one at a time. Returns none after the last.
 pub fn Branch.next(self, procedure: Procedure) -> Branch? {
+  proved require is_branch(procedure, self)
+
   // No branch has steps from two options of one choice.
   claim if result is some(branch) { has_no_exclusive_steps(procedure, branch.steps) }
 
+  // It's a whole route, and a later one, so none is listed twice.
+  claim if result is some(branch) {
+    is_branch(procedure, branch) and precedes(@options, branch.options)
+  }
+
+  // No route is passed over, or left when the list ends.
+  claim every route: List<Size?> {
+    if is_route(procedure, route)
+        and not (result is some(branch) and not precedes(route, branch.options)) {
+      route == @options or precedes(route, @options)
+    }
+  }
+
   for id, taken in reverse @options {
+    invariant takes_last_options(procedure, @options, id)
+
     if taken is some(option) and option + 1 < procedure.choices[id].options.size {
       var options = copy @options[..id]
       options.push(option + 1)
-      return Branch.starting_with(procedure, options)
+      next = Branch.starting_with(procedure, options)
+      prove parts_earlier_at(@options, next.options, id)
+      prove every route: List<Size?> {
+        if is_route(procedure, route) and precedes(route, next.options) {
+          route == @options or precedes(route, @options)
+        }
+      } by {
+        skips_nothing(procedure, @options, next.options, id, route)
+      }
+
+      return next
     }
+  }
+
+  prove every route: List<Size?> {
+    if is_route(procedure, route) { route == @options or precedes(route, @options) }
+  } by {
+    comes_last(procedure, @options, route, 0)
   }
 
   none

@@ -18,6 +18,7 @@ pub type Relation = same | different
 pub data Restriction { relation: Relation, first: StepId, second: StepId, line: Line }
 
 pub data Procedure { steps: List<Step>, choices: List<Choice>, restrictions: List<Restriction> }
+  where every choice in choices { choice.options.size >= 2 }
 
 // Whether the two steps are in different options of one choice, so that no batch has both.
 pub fn Step.excludes(self, other: Step) -> Bool {

@@ -1,0 +1,100 @@
+// What the routes through a procedure are. The claims about branches rest on these terms.
+//
+// A route has the option that's taken at each choice, or none if the choice isn't reached.
+import ./procedure { Decision, Procedure, StepId }
+
+pub spec fn leads_to(route: [Size?], path: [Decision]) -> Bool {
+  every decision in path {
+    decision.choice < route.size and route[decision.choice] == decision.option
+  }
+}
+
+// Any one option is taken at each choice that the earlier decisions lead to.
+pub spec fn is_route(procedure: Procedure, route: [Size?]) -> Bool {
+  route.size == procedure.choices.size and decides_properly(procedure, route)
+}
+
+// The same, of a route that may not have got to the end yet.
+pub spec fn decides_properly(procedure: Procedure, route: [Size?]) -> Bool {
+  route.size <= procedure.choices.size and every id in 0..route.size {
+    if leads_to(route[..id], procedure.choices[id].path) {
+      route[id] is some(option) and option < procedure.choices[id].options.size
+    } else {
+      route[id] is none
+    }
+  }
+}
+
+// `steps` has each step that the route leads to and no other, in the order they're listed.
+pub spec fn are_steps_of(procedure: Procedure, route: [Size?], steps: [StepId]) -> Bool {
+  (every id in steps {
+    id < procedure.steps.size and leads_to(route, procedure.steps[id].path)
+  })
+    and (every id, step in procedure.steps {
+      if leads_to(route, step.path) { steps.has(id) }
+    })
+    and every at in 1..steps.size { steps[at - 1] < steps[at] }
+}
+
+// At the first choice where they differ, `a` takes the earlier option.
+pub spec fn precedes(a: [Size?], b: [Size?]) -> Bool {
+  any id in 0..min(a.size, b.size) { parts_earlier_at(a, b, id) }
+}
+
+pub spec fn parts_earlier_at(a: [Size?], b: [Size?], id: Int) -> Bool {
+  0 <= id < min(a.size, b.size)
+    and a[..id] == b[..id]
+    and a[id] is some(mine)
+    and b[id] is some(theirs)
+    and mine < theirs
+}
+
+// From choice `start` on, the route takes the last option wherever it takes one.
+pub spec fn takes_last_options(procedure: Procedure, route: [Size?], start: Size) -> Bool {
+  every id in start..min(route.size, procedure.choices.size) {
+    if route[id] is some(option) { option + 1 >= procedure.choices[id].options.size }
+  }
+}
+
+// Such a route is the last of those that begin as it does.
+pub proof fn comes_last(procedure: Procedure, last: [Size?], other: [Size?], start: Size) {
+  require is_route(procedure, last) and is_route(procedure, other) and start <= last.size
+  require other[..start] == last[..start] and takes_last_options(procedure, last, start)
+  claim other == last or precedes(other, last)
+  decreases last.size - start
+
+  if start == last.size { return }
+  if other[start] == last[start] {
+    comes_last(procedure, last, other, start + 1)
+  } else {
+    prove parts_earlier_at(other, last, start)
+  }
+}
+
+// As on an odometer, no route lies between `last` and the one that moves on at choice `id`.
+pub proof fn skips_nothing(
+  procedure: Procedure,
+  last: [Size?],
+  next: [Size?],
+  id: Size,
+  other: [Size?],
+) {
+  require is_route(procedure, last) and is_route(procedure, other)
+  require id < last.size and next.size == last.size and next[..id] == last[..id]
+  require last[id] is some(option) and next[id] is some(following) and following == option + 1
+  require takes_last_options(procedure, last, id + 1)
+  require every later in id + 1..next.size { (next[later] else 0) == 0 }
+  require precedes(other, next)
+  claim other == last or precedes(other, last)
+
+  prove every at in 0..last.size {
+    if parts_earlier_at(other, next, at) { other == last or precedes(other, last) }
+  } by {
+    prove at <= id
+    if at == id and other[id] == last[id] {
+      comes_last(procedure, last, other, id + 1)
+    } else {
+      prove parts_earlier_at(other, last, at)
+    }
+  }
+}
