@@ -1,9 +1,9 @@
 // Answers a question about a plan, by putting it in the solver's terms.
 import bitset { BitSet }
 import graph { UnionFind }
-import ./procedure { StepId }
+import ./procedure { Restriction, StepId }
 import ./solver { Budget, Openings, Outcome, fills, separates }
-import ./staffing { Plan, Question, Staffing, is_possible, is_valid, signer }
+import ./staffing { Plan, Question, Staffing, is_possible, is_qualified, is_valid, signer }
 
 // The restrictions among some steps. Steps that have to share a signer form a group, which is
 // named by its `leaders` entry: the earliest of them. Only leaders have `rivals`.
@@ -11,6 +11,36 @@ pub data Groups { leaders: List<StepId>, rivals: List<BitSet> }
 
 pub spec fn follows(leaders: [StepId], staffing: Staffing) -> Bool {
   every step in 0..leaders.size { signer(staffing, leaders[step]) == signer(staffing, step) }
+}
+
+// The groups stand for this restriction.
+pub spec fn stands_for(groups: Groups, rule: Restriction) -> Bool {
+  a = groups.leaders.get(rule.first) else return true
+  b = groups.leaders.get(rule.second) else return true
+  match rule.relation {
+    :same => a == b
+    :different =>
+      max(a, b) < groups.rivals.size and groups.rivals[a].has(b) and groups.rivals[b].has(a)
+  }
+}
+
+// The groups stand for all the restrictions among these steps, and for nothing more.
+pub spec fn are_groups_of(groups: Groups, plan: Plan, question: Question) -> Bool {
+  groups.leaders.size == plan.procedure.steps.size
+    and groups.rivals.size == groups.leaders.size
+    and (every step in question.steps {
+      if step < groups.leaders.size { question.steps.has(groups.leaders[step]) }
+    })
+    and (every rule in plan.procedure.restrictions {
+      if question.steps.has(rule.first) and question.steps.has(rule.second) {
+        stands_for(groups, rule)
+      }
+    })
+    and every staffing: Staffing {
+      if is_valid(plan, question, staffing) {
+        follows(groups.leaders, staffing) and separates(groups.rivals, staffing)
+      }
+    }
 }
 
 pub fn search(plan: Plan, question: Question, edit budget: Budget) -> Outcome {
@@ -35,15 +65,18 @@ pub fn search(plan: Plan, question: Question, edit budget: Budget) -> Outcome {
 }
 
 pub fn Groups.of(plan: Plan, question: Question) -> Groups {
-  claim every staffing: Staffing {
-    if is_valid(plan, question, staffing) {
-      follows(result.leaders, staffing) and separates(result.rivals, staffing)
-    }
-  }
+  claim are_groups_of(result, plan, question)
 
   present = BitSet.of(question.steps)
   var merged = UnionFind.new()
-  for rule in plan.procedure.restrictions {
+  for at, rule in plan.procedure.restrictions {
+    invariant every step in question.steps { present.has(merged.smallest_in_set(step)) }
+    invariant every done in plan.procedure.restrictions[..at] {
+      if done.relation is :same and present.has(done.first) and present.has(done.second) {
+        merged.smallest_in_set(done.first) == merged.smallest_in_set(done.second)
+      }
+    }
+
     invariant every staffing: Staffing {
       if is_valid(plan, question, staffing) {
         every step: StepId {
@@ -59,7 +92,23 @@ pub fn Groups.of(plan: Plan, question: Question) -> Groups {
 
   leaders = merged.labels(plan.procedure.steps.size)
   var rivals = List.filled(leaders.size, BitSet.new())
-  for rule in plan.procedure.restrictions {
+  for at, rule in plan.procedure.restrictions {
+    invariant rivals.size == leaders.size
+    invariant every staffing: Staffing {
+      if is_valid(plan, question, staffing) { separates(rivals, staffing) }
+    }
+
+    invariant every done in plan.procedure.restrictions[..at] {
+      if done.relation is :different and present.has(done.first) and present.has(done.second) {
+        done.first < leaders.size
+          and done.second < leaders.size
+          and leaders[done.first] < rivals.size
+          and leaders[done.second] < rivals.size
+          and rivals[leaders[done.first]].has(leaders[done.second])
+          and rivals[leaders[done.second]].has(leaders[done.first])
+      }
+    }
+
     if rule.relation is :different and present.has(rule.first) and present.has(rule.second) {
       rivals[leaders[rule.first]].add(leaders[rule.second])
       rivals[leaders[rule.second]].add(leaders[rule.first])
@@ -82,14 +131,32 @@ fn Groups.has_inner_rivals(self) -> Bool {
   false
 }
 
+// Each step's group has an opening, whose candidates are all qualified for that step.
+pub spec fn offers_only_qualified(
+  openings: Openings,
+  plan: Plan,
+  steps: [StepId],
+  leaders: [StepId],
+) -> Bool {
+  every step in steps {
+    step < leaders.size and openings.get(leaders[step]) is some(candidates) and every person: Int {
+      if candidates.has(person) { is_qualified(plan.procedure, plan.people, step, person) }
+    }
+  }
+}
+
 // A group's candidates are those who are present, and could sign all of its steps.
 pub fn openings_for(plan: Plan, question: Question, leaders: [StepId]) -> Openings {
   claim every staffing: Staffing {
     if is_valid(plan, question, staffing) and follows(leaders, staffing) { fills(result, staffing) }
   }
 
+  claim offers_only_qualified(result, plan, question.steps, leaders)
+
   var openings: Openings = Map()
-  for step in question.steps {
+  for at, step in question.steps {
+    invariant offers_only_qualified(openings, plan, question.steps[..at], leaders)
+
     var candidates = candidates_for(plan, question, step)
     if openings.get(leaders[step]) is some(earlier) { candidates.retain_all(earlier) }
     openings[leaders[step]] = candidates
@@ -103,6 +170,10 @@ fn candidates_for(plan: Plan, question: Question, step: StepId) -> BitSet {
     if is_valid(plan, question, staffing) and question.steps.has(step) {
       result.has(signer(staffing, step))
     }
+  }
+
+  claim every person: Int {
+    if result.has(person) { is_qualified(plan.procedure, plan.people, step, person) }
   }
 
   var candidates = copy plan.qualified[step]

@@ -1,11 +1,10 @@
 // Finds the permitted signatures that would leave a batch stuck on a branch.
-import bitset { BitSet }
 import ./combinations { find_blocking }
+import ./harmless { Harmless, is_sound, knows }
 import ./procedure { StepId }
-import ./search { Groups, openings_for }
-import ./solver { Budget, Openings }
-import ./staffing { Plan, Question, Signature, Staffing }
-import ./traps { Trap, fate_of, is_real }
+import ./solver { Budget }
+import ./staffing { Plan, Question, Signature, Staffing, is_qualified, is_valid }
+import ./traps { Trap, are_forbidden, fate_of, is_harmless, is_real }
 
 // `singles` has each signature that's a trap by itself, and `combinations` has examples of traps
 // that take several. The search for those gave up on `undecided_steps`.
@@ -20,19 +19,36 @@ pub spec fn are_real(traps: [Trap], plan: Plan, steps: [StepId]) -> Bool {
   every trap in traps { is_real(trap, plan, steps) }
 }
 
+pub spec fn lists(found: EarlySignatures, signature: Signature) -> Bool {
+  found.undecided.has(signature) or any trap in found.singles { trap.signed == [signature] }
+}
+
+// A signature that isn't listed is either part of a finished batch, or never permitted.
+pub spec fn misses_no_signature(found: EarlySignatures, plan: Plan, steps: [StepId]) -> Bool {
+  every signature: Signature {
+    if steps.has(signature.step) {
+      lists(found, signature)
+        or is_harmless(plan, steps, signature)
+        or are_forbidden(plan, steps, [signature])
+    }
+  }
+}
+
 pub fn find_early_signatures(
   plan: Plan,
   steps: [StepId],
   example: Staffing,
   effort: Size,
 ) -> EarlySignatures {
+  proved require is_valid(plan, Question { steps }, example)
   claim are_real(result.singles, plan, steps) and are_real(result.combinations, plan, steps)
+  claim misses_no_signature(result, plan, steps)
 
   var harmless = Harmless(plan, steps)
-  harmless.learn_from(example)
+  harmless.learn_from(plan, steps, example)
   singles = find_singles(plan, steps, edit harmless, effort)
 
-  var viable = harmless.groups.leaders.map(leader => harmless.signers[leader])
+  var viable = harmless.signers_by_step()
   for signature in singles.undecided { viable[signature.step].add(signature.person) }
 
   var combinations = List<Trap>(), undecided_steps = List<StepId>()
@@ -47,52 +63,63 @@ pub fn find_early_signatures(
   EarlySignatures { ..singles, combinations, undecided_steps }
 }
 
+spec fn is_settled(
+  signature: Signature,
+  found: EarlySignatures,
+  harmless: Harmless,
+  plan: Plan,
+  steps: [StepId],
+) -> Bool {
+  lists(found, signature) or knows(harmless, signature) or are_forbidden(plan, steps, [signature])
+}
+
 fn find_singles(
   plan: Plan,
   steps: [StepId],
   edit harmless: Harmless,
   effort: Size,
 ) -> EarlySignatures {
-  claim are_real(result.singles, plan, steps)
+  proved require is_sound(harmless, plan, steps)
+  claim are_real(result.singles, plan, steps) and is_sound(harmless, plan, steps)
+  claim every signature: Signature {
+    if steps.has(signature.step) { is_settled(signature, result, harmless, plan, steps) }
+  }
 
   var found = EarlySignatures {}
-  for step in steps {
-    for person in plan.qualified[step].list() {
+  for at, step in steps {
+    invariant are_real(found.singles, plan, steps) and is_sound(harmless, plan, steps)
+    invariant every signature: Signature {
+      if steps[..at].has(signature.step) { is_settled(signature, found, harmless, plan, steps) }
+    }
+
+    people = plan.qualified[step].list()
+    for tried, person in people {
+      invariant are_real(found.singles, plan, steps) and is_sound(harmless, plan, steps)
+      invariant every signature: Signature {
+        if steps[..at].has(signature.step)
+            or (signature.step == step and people[..tried].has(signature.person)) {
+          is_settled(signature, found, harmless, plan, steps)
+        }
+      }
+
       signature = Signature { step, person }
       if harmless.has(signature) { continue }
 
       var budget = Budget { tries: effort }
       match take fate_of(plan, steps, [signature], edit budget) {
-        :harmless(staffing) => harmless.learn_from(staffing)
+        :harmless(staffing) => harmless.learn_from(plan, steps, staffing)
         :forbidden => {}
         :trap(trap) => found.singles.push(trap)
         :undecided => found.undecided.push(signature)
       }
     }
+
+    prove every signature: Signature {
+      if signature.step == step and not people.has(signature.person) {
+        are_forbidden(plan, steps, [signature])
+      }
+    }
   }
 
   found
-}
-
-// The signatures that are known to be part of some staffing, which saves a search for each.
-// `signers` is indexed by a group's leader.
-type Harmless { groups: Groups, openings: Openings, signers: List<BitSet> }
-
-fn Harmless.new(plan: Plan, steps: [StepId]) -> Harmless {
-  groups = Groups.of(plan, Question { steps })
-  openings = openings_for(plan, Question { steps }, groups.leaders)
-  Harmless { groups, openings, signers: List.filled(plan.procedure.steps.size, BitSet.new()) }
-}
-
-fn Harmless.has(self, signature: Signature) -> Bool {
-  @signers[@groups.leaders[signature.step]].has(signature.person)
-}
-
-// Any candidate who has none of a group's rivals could take that group over.
-fn Harmless.learn_from(edit self, staffing: Staffing) {
-  for leader, candidates in @openings {
-    var free = copy candidates
-    for rival in @groups.rivals[leader].iter() { free.remove(staffing[rival]) }
-    @signers[leader].add_all(free)
-  }
 }

@@ -2,7 +2,7 @@
 import ./procedure { StepId }
 import ./search { search }
 import ./solver { Budget }
-import ./staffing { Plan, Question, Signature, Staffing, is_possible }
+import ./staffing { Plan, Question, Signature, Staffing, is_possible, is_valid }
 
 // Signatures that leave nobody for a later step. `stuck_at` is its position in the branch.
 pub data Trap { signed: List<Signature>, stuck_at: Size }
@@ -12,6 +12,20 @@ pub type Fate = harmless(Staffing) | forbidden | trap(Trap) | undecided
 
 pub spec fn are_among(signed: [Signature], steps: [StepId]) -> Bool {
   every signature in signed { steps.has(signature.step) }
+}
+
+// Some batch that gets finished has this signature.
+pub spec fn is_harmless(plan: Plan, steps: [StepId], signature: Signature) -> Bool {
+  is_possible(plan, Question { steps, signed: [signature] })
+}
+
+// However far a batch has got, it can't have these signatures unless it broke a rule.
+pub spec fn are_forbidden(plan: Plan, steps: [StepId], signed: [Signature]) -> Bool {
+  every count in 0..=steps.size {
+    if are_among(signed, steps[..count]) {
+      not is_possible(plan, Question { steps: steps[..count], signed })
+    }
+  }
 }
 
 // With these signatures, a batch can get as far as the stuck step without breaking a rule. However
@@ -26,6 +40,8 @@ pub spec fn is_real(trap: Trap, plan: Plan, steps: [StepId]) -> Bool {
 
 pub fn fate_of(plan: Plan, steps: [StepId], signed: [Signature], edit budget: Budget) -> Fate {
   claim if result is :trap(trap) { is_real(trap, plan, steps) and trap.signed == signed }
+  claim if result is :harmless(staffing) { is_valid(plan, Question { steps, signed }, staffing) }
+  claim if result is :forbidden { are_forbidden(plan, steps, signed) }
 
   match take search(plan, Question { steps, signed }, edit budget) {
     :found(staffing) => return :harmless(staffing)
@@ -38,7 +54,17 @@ pub fn fate_of(plan: Plan, steps: [StepId], signed: [Signature], edit budget: Bu
   match search(plan, Question { steps: steps[..reached], signed }, edit budget) {
     :found(_) => {}
     :undecided => return :undecided
-    :impossible => return :forbidden
+    :impossible => {
+      prove every count in reached..=steps.size {
+        every staffing: Staffing {
+          if is_valid(plan, Question { steps: steps[..count], signed }, staffing) {
+            is_valid(plan, Question { steps: steps[..reached], signed }, staffing)
+          }
+        }
+      }
+
+      return :forbidden
+    }
   }
 
   while blocked - reached > 1 {
@@ -60,6 +86,7 @@ pub fn fate_of(plan: Plan, steps: [StepId], signed: [Signature], edit budget: Bu
 // How far a batch has to get to have all of these signatures.
 fn steps_needed(steps: [StepId], signed: [Signature]) -> Size {
   claim result <= steps.size and are_among(signed, steps[..result])
+  claim every fewer in 0..result { not are_among(signed, steps[..fewer]) }
 
   var count: Size = 0
   for signature in signed {

@@ -3,7 +3,7 @@ import ./absences { Absences, find_absences, misses_nobody, names_nobody_wrongly
 import ./conflict { find_conflict }
 import ./procedure { StepId }
 import ./search { search }
-import ./signatures { EarlySignatures, are_real, find_early_signatures }
+import ./signatures { EarlySignatures, are_real, find_early_signatures, misses_no_signature }
 import ./solver { Budget }
 import ./staffing { Plan, Question, Staffing, is_possible, is_valid }
 
@@ -33,6 +33,9 @@ pub fn judge(plan: Plan, steps: [StepId], effort: Size) -> Verdict {
     are_real(found.signatures.singles, plan, steps)
       and are_real(found.signatures.combinations, plan, steps)
   }
+
+  // No signature that dooms a batch by itself is missed.
+  claim if result is :staffed(found) { misses_no_signature(found.signatures, plan, steps) }
 
   var budget = Budget { tries: effort }
   match search(plan, Question { steps }, edit budget) {
