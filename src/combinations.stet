@@ -5,13 +5,37 @@
 import bitset { BitSet }
 import ./procedure { StepId }
 import ./roster { PersonId }
-import ./search { Groups }
+import ./search { Groups, are_groups_of, follows }
 import ./shortage { crowded_part }
-import ./solver { Budget, Openings }
-import ./staffing { Plan, Question, Signature }
-import ./traps { Trap, fate_of, is_real }
+import ./solver { Budget, Openings, separates }
+import ./staffing {
+  Plan, Question, Signature, Staffing, can_go_on, is_qualified, is_valid, may_sign, signer,
+}
+import ./traps { Trap, fate_of, has_signed, is_careful, is_harmless, is_real, was_permitted }
 
 pub type Blocking = found(Trap) | impossible | undecided
+
+// No signatures that are each harmless can leave nobody for `steps[at]`.
+pub spec fn cannot_be_blocked(plan: Plan, steps: [StepId], at: Size) -> Bool {
+  every history: Staffing {
+    if is_careful(plan, steps, at, history) { can_go_on(plan, steps, at, history) }
+  }
+}
+
+// `viable` has everyone who might sign each step in a batch that gets finished, and nobody who
+// isn't qualified for it.
+pub spec fn has_viable_signers(viable: [BitSet], plan: Plan, steps: [StepId]) -> Bool {
+  (every signature: Signature {
+    if steps.has(signature.step) and is_harmless(plan, steps, signature) {
+      signature.step < viable.size and viable[signature.step].has(signature.person)
+    }
+  })
+    and every step in steps {
+      step < viable.size and every person: Int {
+        if viable[step].has(person) { is_qualified(plan.procedure, plan.people, step, person) }
+      }
+    }
+}
 
 // The earlier steps that restrict the target: its `partners` have to have its signer, and its
 // `rivals` can't. Earlier steps that share a signer are represented by their leader.
@@ -19,14 +43,41 @@ type Attack {
   plan: read Plan,
   steps: [StepId],
   viable: [BitSet],
+  at: Size,
   target: StepId,
   earlier: Groups,
   partners: List<StepId>,
   rivals: List<StepId>,
 }
+  claim @at < @steps.size and @target == @steps[@at]
+  claim has_viable_signers(@viable, @plan, @steps)
+  claim are_groups_of(@earlier, @plan, Question { steps: @steps[..@at] })
+  claim every step in @partners { @steps[..@at].has(step) }
+  claim every step in @rivals { @steps[..@at].has(step) }
 
-// Looks for a way to block `steps[at]`. `viable` has, for each step, everyone who might sign it in
-// a batch that gets finished.
+// The batch has got to the target, by signatures that are each harmless.
+spec fn Attack.is_reached_by(self, history: Staffing) -> Bool {
+  is_careful(@plan, @steps, @at, history)
+}
+
+// This person has signed all of the target's partners, and none of its rivals.
+spec fn Attack.is_open_to(self, history: Staffing, person: Int) -> Bool {
+  (every step in @partners { signer(history, step) == person })
+    and not signs_any(history, person, @rivals)
+}
+
+spec fn signs_any(history: Staffing, person: Int, steps: [StepId]) -> Bool {
+  any step in steps { signer(history, step) == person }
+}
+
+// Each of these people has signed one of these steps.
+spec fn uses_up(history: Staffing, people: BitSet, steps: [StepId]) -> Bool {
+  every person: Int {
+    if people.has(person) { signs_any(history, person, steps) }
+  }
+}
+
+// Looks for a way to block `steps[at]`.
 pub fn find_blocking(
   plan: Plan,
   steps: [StepId],
@@ -34,7 +85,9 @@ pub fn find_blocking(
   at: Size,
   effort: Size,
 ) -> Blocking {
+  proved require at < steps.size and has_viable_signers(viable, plan, steps)
   claim if result is :found(trap) { is_real(trap, plan, steps) }
+  claim if result is :impossible { cannot_be_blocked(plan, steps, at) }
 
   attack = Attack(plan, steps, viable, at)
   var budget = Budget { tries: effort }
@@ -49,12 +102,59 @@ pub fn find_blocking(
 }
 
 fn Attack.new(plan: Plan, steps: [StepId], viable: [BitSet], at: Size) -> Attack {
-  claim identical(result.plan, plan) and result.steps == steps
+  proved require at < steps.size and has_viable_signers(viable, plan, steps)
+  claim identical(result.plan, plan) and result.steps == steps and result.at == at
+
+  // The partners and the rivals stand for every restriction between the target and an earlier step.
+  claim every history: Staffing {
+    every person: Int {
+      if result.is_reached_by(history)
+          and result.is_open_to(history, person)
+          and is_qualified(plan.procedure, plan.people, steps[at], person) {
+        may_sign(plan, steps[..at], history, steps[at], person)
+      }
+    }
+  }
+
+  // Whoever can harmlessly sign a partner is qualified for the target.
+  claim every signature: Signature {
+    if result.partners.has(signature.step) and is_harmless(plan, steps, signature) {
+      is_qualified(plan.procedure, plan.people, steps[at], signature.person)
+    }
+  }
 
   (target, before) = (steps[at], BitSet.of(steps[..at]))
   earlier = Groups.of(plan, Question { steps: steps[..at] })
   var partners = BitSet.new(), rivals = BitSet.new()
-  for rule in plan.procedure.restrictions {
+  prove every staffing: Staffing {
+    if is_valid(plan, Question { steps }, staffing) {
+      is_valid(plan, Question { steps: steps[..at] }, staffing)
+    }
+  }
+
+  for seen, rule in plan.procedure.restrictions {
+    invariant every step: Int {
+      if partners.has(step) or rivals.has(step) { before.has(step) }
+    }
+
+    invariant every staffing: Staffing {
+      every step: StepId {
+        if is_valid(plan, Question { steps }, staffing) and partners.has(step) {
+          signer(staffing, step) == signer(staffing, target)
+        }
+      }
+    }
+
+    invariant every done in plan.procedure.restrictions[..seen] {
+      tied = if done.first == target { done.second } else { done.first }
+      if (done.first == target or done.second == target) and before.has(tied) {
+        tied < earlier.leaders.size and match done.relation {
+          :same => partners.has(earlier.leaders[tied])
+          :different => rivals.has(earlier.leaders[tied])
+        }
+      }
+    }
+
     other = if rule.first == target {
       rule.second
     } else if rule.second == target {
@@ -70,22 +170,70 @@ fn Attack.new(plan: Plan, steps: [StepId], viable: [BitSet], at: Size) -> Attack
     }
   }
 
-  Attack { plan, steps, viable, target, earlier, partners: partners.list(), rivals: rivals.list() }
+  prove every signature: Signature {
+    every staffing: Staffing {
+      if partners.has(signature.step)
+          and is_valid(plan, Question { steps, signed: [signature] }, staffing) {
+        is_qualified(plan.procedure, plan.people, target, signature.person)
+      }
+    }
+  } by {
+    prove is_valid(plan, Question { steps }, staffing)
+  }
+
+  Attack {
+    plan,
+    steps,
+    viable,
+    at,
+    target,
+    earlier,
+    partners: partners.list(),
+    rivals: rivals.list(),
+  }
 }
 
 // Once a partner is signed, only its signer can sign the target. One more signature blocks them:
 // their own on a rival, or someone else's on another partner.
 fn Attack.split_from(self, partner: StepId, edit budget: Budget) -> Blocking {
+  proved require @partners.has(partner)
   claim if result is :found(trap) { is_real(trap, @plan, @steps) }
+  claim if result is :impossible {
+    every history: Staffing {
+      if @is_reached_by(history) { @is_open_to(history, signer(history, partner)) }
+    }
+  }
 
-  for person in @viable[partner].list() {
-    for second in @ways_to_split(partner, person) {
+  people = @viable[partner].list()
+  for tried, person in people {
+    invariant every history: Staffing {
+      every done in people[..tried] {
+        if @is_reached_by(history) and signer(history, partner) == done {
+          @is_open_to(history, done)
+        }
+      }
+    }
+
+    ways = @ways_to_split(partner, person)
+    for ruled_out, second in ways {
+      invariant every history: Staffing {
+        if @is_reached_by(history) and signer(history, partner) == person {
+          every way in ways[..ruled_out] { signer(history, way.step) != way.person }
+        }
+      }
+
       if not budget.spend() { return :undecided }
       signed = [Signature { step: partner, person }, second]
       match take fate_of(@plan, @steps, signed, edit budget) {
         :trap(trap) => return :found(trap)
         :undecided => return :undecided
-        :forbidden => {}
+        :forbidden => {
+          prove every history: Staffing {
+            if @is_reached_by(history) { not has_signed(@steps, @at, history, signed) }
+          } by {
+            was_permitted(@plan, @steps, @at, history, signed)
+          }
+        }
         :harmless(_) => panic("these signatures leave nobody for the target")
       }
     }
@@ -95,41 +243,122 @@ fn Attack.split_from(self, partner: StepId, edit budget: Budget) -> Blocking {
 }
 
 fn Attack.ways_to_split(self, partner: StepId, person: PersonId) -> List<Signature> {
+  claim every way in result { @steps[..@at].has(way.step) }
+  claim every history: Staffing {
+    if @is_reached_by(history) and signer(history, partner) == person {
+      @is_open_to(history, person) or any way in result { signer(history, way.step) == way.person }
+    }
+  }
+
   var ways = List<Signature>()
-  for step in @rivals {
+  for at, step in @rivals {
+    invariant every way in ways { @steps[..@at].has(way.step) }
+    invariant every history: Staffing {
+      if @is_reached_by(history)
+          and signer(history, partner) == person
+          and signs_any(history, person, @rivals[..at]) {
+        any way in ways { signer(history, way.step) == way.person }
+      }
+    }
+
     if @viable[step].has(person) and not @earlier.rivals[partner].has(step) {
       ways.push(Signature { step, person })
     }
   }
 
-  for step in @partners {
-    for other in @viable[step].iter() {
-      if step != partner and other != person { ways.push(Signature { step, person: other }) }
+  for at, step in @partners {
+    invariant every way in ways { @steps[..@at].has(way.step) }
+    invariant every history: Staffing {
+      if @is_reached_by(history)
+          and signer(history, partner) == person
+          and (signs_any(history, person, @rivals)
+            or any done in @partners[..at] { signer(history, done) != person }) {
+        any way in ways { signer(history, way.step) == way.person }
+      }
     }
+
+    if step == partner { continue }
+    ways.append(@other_signatures(step, person))
   }
 
   ways
 }
 
+// The signatures that people other than this one might put on an earlier step.
+fn Attack.other_signatures(self, step: StepId, person: PersonId) -> List<Signature> {
+  proved require @steps[..@at].has(step)
+  claim every signature in result { signature.step == step }
+  claim every history: Staffing {
+    if @is_reached_by(history) and signer(history, step) != person {
+      any signature in result { signature.person == signer(history, step) }
+    }
+  }
+
+  others = @viable[step].list().filter(other => other != person)
+  prove every history: Staffing {
+    if @is_reached_by(history) and signer(history, step) != person {
+      any other in others { other == signer(history, step) }
+    }
+  } by {
+    prove @viable[step].has(signer(history, step))
+  }
+
+  others.map(other => Signature { step, person: other })
+}
+
 // A target with no partner is blocked once each of its candidates has signed one of its rivals.
 // `left` has those who haven't yet.
 fn Attack.use_up(self, left: BitSet, signed: [Signature], edit budget: Budget) -> Blocking {
+  proved require every signature in signed { not left.has(signature.person) }
   claim if result is :found(trap) { is_real(trap, @plan, @steps) }
+  claim if result is :impossible {
+    every history: Staffing {
+      if @is_reached_by(history) and has_signed(@steps, @at, history, signed) {
+        not uses_up(history, left, @rivals)
+      }
+    }
+  }
 
   unsigned = @rivals.filter(step => not signed.any(signature => signature.step == step))
+  prove every history: Staffing {
+    if has_signed(@steps, @at, history, signed) and uses_up(history, left, @rivals) {
+      uses_up(history, left, unsigned)
+    }
+  }
+
   if not @has_a_step_for_each(left, unsigned) { return :impossible }
 
   person = left.first_from(0) else panic("signatures that use everyone up aren't harmless")
   var others = copy left
   others.remove(person)
-  for step in unsigned {
+  for tried, step in unsigned {
+    invariant every history: Staffing {
+      if @is_reached_by(history)
+          and has_signed(@steps, @at, history, signed)
+          and uses_up(history, left, @rivals) {
+        not signs_any(history, person, unsigned[..tried])
+      }
+    }
+
     if not @viable[step].has(person) { continue }
     if not budget.spend() { return :undecided }
     more = signed + [Signature { step, person }]
+    prove every history: Staffing {
+      if has_signed(@steps, @at, history, signed) and signer(history, step) == person {
+        has_signed(@steps, @at, history, more)
+      }
+    }
+
     match take fate_of(@plan, @steps, more, edit budget) {
       :trap(trap) => return :found(trap)
       :undecided => return :undecided
-      :forbidden => {}
+      :forbidden => {
+        prove every history: Staffing {
+          if @is_reached_by(history) { not has_signed(@steps, @at, history, more) }
+        } by {
+          was_permitted(@plan, @steps, @at, history, more)
+        }
+      }
       :harmless(_) => {
         blocking = @use_up(others, more, edit budget)
         if blocking is not :impossible { return blocking }
@@ -142,12 +371,53 @@ fn Attack.use_up(self, left: BitSet, signed: [Signature], edit budget: Budget) -
 
 // This is the test for a shortage, with steps and people changing places.
 fn Attack.has_a_step_for_each(self, people: BitSet, steps: [StepId]) -> Bool {
-  if people.count() > steps.size { return false }
+  proved require every step in steps { @rivals.has(step) }
+  claim if not result {
+    every history: Staffing {
+      if @is_reached_by(history) { not uses_up(history, people, steps) }
+    }
+  }
+
+  if @outnumber_their_steps(people, steps) { return false }
   steps_by_person: Openings = Map.of(people.list(), person => {
     (person, BitSet.of(steps.filter(step => @viable[step].has(person))))
   })
 
-  crowded_part(steps_by_person, people.list()).is_empty()
+  var crowded = BitSet.of(crowded_part(steps_by_person, people.list()))
+  crowded.retain_all(people)
+  not @outnumber_their_steps(crowded, steps)
+}
+
+// The matching only proposes people. This decides, so it's all that has to be proved.
+fn Attack.outnumber_their_steps(self, people: BitSet, steps: [StepId]) -> Bool {
+  proved require every step in steps { @rivals.has(step) }
+  claim if result {
+    every history: Staffing {
+      if @is_reached_by(history) { not uses_up(history, people, steps) }
+    }
+  }
+
+  (listed, theirs) = (people.list(), steps.filter(step => @viable[step].has_any(people)))
+  prove every history: Staffing {
+    if @is_reached_by(history) and uses_up(history, people, steps) { listed.size <= theirs.size }
+  } by {
+    prove every step in steps { @viable[step].has(signer(history, step)) }
+    needs_a_step_each(listed, theirs, history)
+  }
+
+  listed.size > theirs.size
+}
+
+proof fn needs_a_step_each(people: [PersonId], steps: [StepId], history: Staffing) {
+  require every at in 1..people.size { people[at - 1] < people[at] }
+  require every person in people { signs_any(history, person, steps) }
+  claim people.size <= steps.size
+
+  prove every j in 0..people.size {
+    every i in 0..j { people[i] < people[j] }
+  }
+
+  pigeonhole(people, person => Int(person), steps.map(step => signer(history, step)))
 }
 
 // Drops the signatures that the trap doesn't need, and puts the rest in the order they're signed.

@@ -51,6 +51,12 @@ pub fn Harmless.has(self, signature: Signature) -> Bool {
 }
 
 pub fn Harmless.signers_by_step(self) -> List<BitSet> {
+  claim result.size == @groups.leaders.size
+  claim every signature: Signature {
+    knows(self, signature)
+      == (result.get(signature.step) is some(people) and people.has(signature.person))
+  }
+
   @groups.leaders.map(leader => @signers[leader])
 }
 

@@ -1,5 +1,7 @@
 // Finds the permitted signatures that would leave a batch stuck on a branch.
-import ./combinations { find_blocking }
+import bitset { BitSet }
+import ./roster { PersonId }
+import ./combinations { cannot_be_blocked, find_blocking, has_viable_signers }
 import ./harmless { Harmless, is_sound, knows }
 import ./procedure { StepId }
 import ./solver { Budget }
@@ -34,6 +36,16 @@ pub spec fn misses_no_signature(found: EarlySignatures, plan: Plan, steps: [Step
   }
 }
 
+// Unless a combination is listed, signatures that are each harmless can only block an undecided
+// step.
+pub spec fn misses_no_dead_end(found: EarlySignatures, plan: Plan, steps: [StepId]) -> Bool {
+  if found.combinations.is_empty() {
+    every at in 0..steps.size {
+      found.undecided_steps.has(steps[at]) or cannot_be_blocked(plan, steps, at)
+    }
+  }
+}
+
 pub fn find_early_signatures(
   plan: Plan,
   steps: [StepId],
@@ -42,17 +54,21 @@ pub fn find_early_signatures(
 ) -> EarlySignatures {
   proved require is_valid(plan, Question { steps }, example)
   claim are_real(result.singles, plan, steps) and are_real(result.combinations, plan, steps)
-  claim misses_no_signature(result, plan, steps)
+  claim misses_no_signature(result, plan, steps) and misses_no_dead_end(result, plan, steps)
 
   var harmless = Harmless(plan, steps)
   harmless.learn_from(plan, steps, example)
   singles = find_singles(plan, steps, edit harmless, effort)
-
-  var viable = harmless.signers_by_step()
-  for signature in singles.undecided { viable[signature.step].add(signature.person) }
+  viable = viable_signers(plan, steps, harmless, singles)
 
   var combinations = List<Trap>(), undecided_steps = List<StepId>()
   for at, step in steps {
+    invariant if combinations.is_empty() {
+      every done in 0..at {
+        undecided_steps.has(steps[done]) or cannot_be_blocked(plan, steps, done)
+      }
+    }
+
     match take find_blocking(plan, steps, viable, at, effort) {
       :found(trap) => combinations.push_unique(trap)
       :impossible => {}
@@ -61,6 +77,56 @@ pub fn find_early_signatures(
   }
 
   EarlySignatures { ..singles, combinations, undecided_steps }
+}
+
+// A signature whose search gave up may be harmless too.
+fn viable_signers(
+  _plan: Plan,
+  _steps: [StepId],
+  harmless: Harmless,
+  found: EarlySignatures,
+) -> List<BitSet> {
+  proved require is_sound(harmless, _plan, _steps) and are_real(found.singles, _plan, _steps)
+  proved require every signature in found.undecided {
+    is_qualified(_plan.procedure, _plan.people, signature.step, signature.person)
+  }
+
+  proved require every signature: Signature {
+    if _steps.has(signature.step) { is_settled(signature, found, harmless, _plan, _steps) }
+  }
+
+  claim has_viable_signers(result, _plan, _steps)
+
+  var viable = harmless.signers_by_step()
+  for at, added in found.undecided {
+    invariant every step in _steps { step < viable.size }
+    invariant every signature: Signature {
+      (signature.step < viable.size and viable[signature.step].has(signature.person))
+        == (knows(harmless, signature) or found.undecided[..at].has(signature))
+    }
+
+    viable[added.step].add(added.person)
+  }
+
+  prove every signature: Signature {
+    if _steps.has(signature.step) and is_harmless(_plan, _steps, signature) {
+      knows(harmless, signature) or found.undecided.has(signature)
+    }
+  } by {
+    prove _steps[.._steps.size] == _steps
+    prove not are_forbidden(_plan, _steps, [signature])
+  }
+
+  prove every step in _steps {
+    every person: PersonId {
+      if viable[step].has(person) { is_qualified(_plan.procedure, _plan.people, step, person) }
+    }
+  } by {
+    prove knows(harmless, Signature { step, person })
+      or found.undecided.has(Signature { step, person })
+  }
+
+  viable
 }
 
 spec fn is_settled(
@@ -81,6 +147,10 @@ fn find_singles(
 ) -> EarlySignatures {
   proved require is_sound(harmless, plan, steps)
   claim are_real(result.singles, plan, steps) and is_sound(harmless, plan, steps)
+  claim every signature in result.undecided {
+    is_qualified(plan.procedure, plan.people, signature.step, signature.person)
+  }
+
   claim every signature: Signature {
     if steps.has(signature.step) { is_settled(signature, result, harmless, plan, steps) }
   }

@@ -71,6 +71,28 @@ pub spec fn is_possible(plan: Plan, question: Question) -> Bool {
   any staffing: Staffing { is_valid(plan, question, staffing) }
 }
 
+// With the steps in `done` signed as in `history`, this person is permitted to sign `step`.
+pub spec fn may_sign(
+  plan: Plan,
+  done: [StepId],
+  history: Staffing,
+  step: StepId,
+  person: Int,
+) -> Bool {
+  is_qualified(plan.procedure, plan.people, step, person)
+    and every rule in plan.procedure.restrictions {
+      other = if rule.first == step { rule.second } else { rule.first }
+      if (rule.first == step or rule.second == step) and done.has(other) {
+        (signer(history, other) == person) == (rule.relation is :same)
+      }
+    }
+}
+
+// Somebody is permitted to sign `steps[at]`, after the ones before it were signed as in `history`.
+pub spec fn can_go_on(plan: Plan, steps: [StepId], at: Size, history: Staffing) -> Bool {
+  at < steps.size and any person: Int { may_sign(plan, steps[..at], history, steps[at], person) }
+}
+
 pub fn Plan.new(take procedure: Procedure, take people: List<Person>) -> Plan {
   claim identical(result.procedure, old procedure) and identical(result.people, old people)
 

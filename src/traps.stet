@@ -2,7 +2,7 @@
 import ./procedure { StepId }
 import ./search { search }
 import ./solver { Budget }
-import ./staffing { Plan, Question, Signature, Staffing, is_possible, is_valid }
+import ./staffing { Plan, Question, Signature, Staffing, is_possible, is_valid, signer }
 
 // Signatures that leave nobody for a later step. `stuck_at` is its position in the branch.
 pub data Trap { signed: List<Signature>, stuck_at: Size }
@@ -25,6 +25,40 @@ pub spec fn are_forbidden(plan: Plan, steps: [StepId], signed: [Signature]) -> B
     if are_among(signed, steps[..count]) {
       not is_possible(plan, Question { steps: steps[..count], signed })
     }
+  }
+}
+
+// The steps before `at` are signed without breaking a rule, and each signature is harmless by
+// itself.
+pub spec fn is_careful(plan: Plan, steps: [StepId], at: Size, history: Staffing) -> Bool {
+  at <= steps.size
+    and is_valid(plan, Question { steps: steps[..at] }, history)
+    and every step in steps[..at] {
+      history.get(step) is some(person) and is_harmless(plan, steps, Signature { step, person })
+    }
+}
+
+// The batch has all of these signatures among its first `at` steps.
+pub spec fn has_signed(steps: [StepId], at: Size, history: Staffing, signed: [Signature]) -> Bool {
+  at <= steps.size and every signature in signed {
+    steps[..at].has(signature.step) and signer(history, signature.step) == signature.person
+  }
+}
+
+// What a batch has come to have without breaking a rule isn't forbidden.
+pub proof fn was_permitted(
+  plan: Plan,
+  steps: [StepId],
+  at: Size,
+  history: Staffing,
+  signed: [Signature],
+) {
+  require at <= steps.size and is_valid(plan, Question { steps: steps[..at] }, history)
+  claim not (has_signed(steps, at, history, signed) and are_forbidden(plan, steps, signed))
+
+  if has_signed(steps, at, history, signed) {
+    prove are_among(signed, steps[..at])
+    prove is_valid(plan, Question { steps: steps[..at], signed }, history)
   }
 }
 

@@ -3,7 +3,9 @@ import ./absences { Absences, find_absences, misses_nobody, names_nobody_wrongly
 import ./conflict { find_conflict }
 import ./procedure { StepId }
 import ./search { search }
-import ./signatures { EarlySignatures, are_real, find_early_signatures, misses_no_signature }
+import ./signatures {
+  EarlySignatures, are_real, find_early_signatures, misses_no_dead_end, misses_no_signature,
+}
 import ./solver { Budget }
 import ./staffing { Plan, Question, Staffing, is_possible, is_valid }
 
@@ -36,6 +38,9 @@ pub fn judge(plan: Plan, steps: [StepId], effort: Size) -> Verdict {
 
   // No signature that dooms a batch by itself is missed.
   claim if result is :staffed(found) { misses_no_signature(found.signatures, plan, steps) }
+
+  // If a batch can get stuck on signatures that are each harmless, that isn't missed either.
+  claim if result is :staffed(found) { misses_no_dead_end(found.signatures, plan, steps) }
 
   var budget = Budget { tries: effort }
   match search(plan, Question { steps }, edit budget) {
