@@ -2,6 +2,7 @@
 import ./absences { Absences, find_absences, misses_nobody, names_nobody_wrongly }
 import ./conflict { find_conflict }
 import ./procedure { StepId }
+import ./safety { is_safe, nothing_listed_means_never_stuck }
 import ./search { search }
 import ./signatures {
   EarlySignatures, are_real, find_early_signatures, misses_no_dead_end, misses_no_signature,
@@ -13,6 +14,18 @@ pub type Verdict = staffed(Staffed) | impossible(conflict: List<StepId>) | undec
 
 pub data Staffed { example: Staffing, absences: Absences, signatures: EarlySignatures }
 
+pub spec fn has_warnings(found: Staffed) -> Bool {
+  not found.absences.indispensable.is_empty()
+    or not found.signatures.singles.is_empty()
+    or not found.signatures.combinations.is_empty()
+}
+
+pub spec fn is_fully_decided(found: Staffed) -> Bool {
+  found.absences.undecided.is_empty()
+    and found.signatures.undecided.is_empty()
+    and found.signatures.undecided_steps.is_empty()
+}
+
 // `effort` is how many guesses each search may make.
 pub fn judge(plan: Plan, steps: [StepId], effort: Size) -> Verdict {
   // An example meets all the qualifications and restrictions on its branch.
@@ -22,6 +35,7 @@ pub fn judge(plan: Plan, steps: [StepId], effort: Size) -> Verdict {
   claim if result is :impossible(conflict) {
     not is_possible(plan, Question { steps })
       and not is_possible(plan, Question { steps: conflict })
+      and every step in conflict { steps.has(step) }
   }
 
   // The people who are called indispensable are, and so is nobody else but perhaps the undecided.
@@ -42,11 +56,17 @@ pub fn judge(plan: Plan, steps: [StepId], effort: Size) -> Verdict {
   // If a batch can get stuck on signatures that are each harmless, that isn't missed either.
   claim if result is :staffed(found) { misses_no_dead_end(found.signatures, plan, steps) }
 
+  // So a verdict with nothing to report can be trusted.
+  claim if result is :staffed(found) and not has_warnings(found) and is_fully_decided(found) {
+    is_safe(plan, steps)
+  }
+
   var budget = Budget { tries: effort }
   match search(plan, Question { steps }, edit budget) {
     :found(example) => {
       absences = find_absences(plan, steps, example, effort)
       signatures = find_early_signatures(plan, steps, example, effort)
+      proof nothing_listed_means_never_stuck(signatures, plan, steps)
       :staffed(Staffed { example, absences, signatures })
     }
     :impossible => :impossible(find_conflict(plan, steps, none, effort))
@@ -55,9 +75,13 @@ pub fn judge(plan: Plan, steps: [StepId], effort: Size) -> Verdict {
 }
 
 pub fn Staffed.has_risks(self) -> Bool {
+  claim result == has_warnings(self)
+
   @absences.indispensable.size + @signatures.singles.size + @signatures.combinations.size > 0
 }
 
 pub fn Staffed.has_open_questions(self) -> Bool {
+  claim result == not is_fully_decided(self)
+
   @absences.undecided.size + @signatures.undecided.size + @signatures.undecided_steps.size > 0
 }
