@@ -4,13 +4,15 @@
 import cli
 import io
 import system
-import ./branches { Branch }
+import ./branches { Branch, is_branch }
 import ./input { InputError }
 import ./parser
 import ./report
 import ./roster
-import ./staffing { Plan }
-import ./summary { Status, Summary }
+import ./routes { is_route, precedes }
+import ./safety { is_all_clear, is_safe_route }
+import ./staffing { Plan, Question, is_possible }
+import ./summary { Status, Summary, says_all_clear }
 import ./verdict
 
 // Checks that a roster can staff each branch of an approval procedure.
@@ -35,11 +37,38 @@ fn read_file<T: Owned>(file: cli.File, parse: fn(Str) -> T fails InputError) -> 
   }
 }
 
+spec fn has_impossible_branch(plan: Plan) -> Bool {
+  any branch: Branch {
+    is_branch(plan.procedure, branch) and not is_possible(plan, Question { steps: branch.steps })
+  }
+}
+
 fn print_report(plan: Plan, effort: Size) -> Status {
+  claim if succeeds and result is :clear { is_all_clear(plan) }
+  claim if succeeds and result is :impossible { has_impossible_branch(plan) }
+
+  // The report ends with "All clear." just when that's the status, and none of it was lost.
+  claim if succeeds {
+    last io.write_stdout(text) returned _ and says_all_clear(text) == (result is :clear)
+  }
+
+  claim if succeeds { io.write_stdout never failed }
+
   var summary = Summary.new(), branch = Branch.first(plan.procedure)
   loop {
+    invariant is_branch(plan.procedure, branch)
+    invariant if summary.status() is :impossible { has_impossible_branch(plan) }
+    invariant if summary.status() is :clear {
+      every route: List<Size?> {
+        if is_route(plan.procedure, route) and precedes(route, branch.options) {
+          is_safe_route(plan, route)
+        }
+      }
+    }
+
     found = verdict.judge(plan, branch.steps, effort)
     summary.add(found)
+    prove if summary.status() is :clear { is_safe_route(plan, branch.options) }
     io.write_stdout(report.describe(plan, summary.branch_count(), branch, found) + "\n")
     branch = branch.next(plan.procedure) else break
   }
@@ -52,7 +81,40 @@ fn report_error(message: Str) -> u8 {
   io.report(2, "enough-to-sign: {system.unquoted_line(message)}")
 }
 
+// The plan is what was read from the two files that the command line names.
+spec fn was_asked_about(plan: Plan) -> Bool {
+  any cli.read<Options>(_, _, _, _, _) returned options {
+    (any io.read_text(path, _) returned source {
+      path == options.procedure.path()
+        and parser.parse(source) returns procedure
+        and identical(plan.procedure, procedure)
+    })
+      and any io.read_text(path, _) returned source {
+        path == options.roster.path()
+          and roster.parse(source) returns people
+          and identical(plan.people, people)
+      }
+  }
+}
+
 fn main() -> u8 {
+  // Exit code 0 is an all-clear, unless the command line only asked for help.
+  claim if result == 0 {
+    (any cli.read<Options>(_, _, _, _, _) failed e { e.reason is :help })
+      or any print_report(plan, _) returned :clear { was_asked_about(plan) and is_all_clear(plan) }
+  }
+
+  // Exit code 1 means that some branch can't be staffed.
+  claim if result == 1 {
+    any print_report(plan, _) returned :impossible {
+      was_asked_about(plan) and has_impossible_branch(plan)
+    }
+  }
+
+  // Nothing but the help is printed in any other way, so there's no other all-clear.
+  claim print_report.calls.size <= 1
+  claim never uses Stdout except [print_report, cli.read, cli.report]
+
   options = cli.read<Options>("enough-to-sign") catch e { return cli.report(e) }
   plan = Plan(
     read_file(options.procedure, parser.parse),

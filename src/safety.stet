@@ -2,6 +2,7 @@
 // for.
 import ./absences { can_do_without }
 import ./procedure { StepId }
+import ./routes { are_steps_of, is_route }
 import ./signatures { EarlySignatures, misses_no_dead_end, misses_no_signature }
 import ./staffing {
   Plan, Question, Signature, Staffing, can_go_on, is_possible, is_valid, may_sign, signer,
@@ -24,6 +25,19 @@ pub spec fn is_safe(plan: Plan, steps: [StepId]) -> Bool {
   is_possible(plan, Question { steps })
     and (every person in 0..plan.people.size { can_do_without(plan, steps, person) })
     and never_gets_stuck(plan, steps)
+}
+
+pub spec fn is_safe_route(plan: Plan, route: [Size?]) -> Bool {
+  any steps: List<StepId> {
+    are_steps_of(plan.procedure, route, steps) and is_safe(plan, steps)
+  }
+}
+
+// It's safe whichever way a batch goes.
+pub spec fn is_all_clear(plan: Plan) -> Bool {
+  every route: List<Size?> {
+    if is_route(plan.procedure, route) { is_safe_route(plan, route) }
+  }
 }
 
 // `may_sign` permits just the signatures that keep a batch valid, on a branch that can be staffed.

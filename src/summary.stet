@@ -4,12 +4,12 @@ import ./procedure { StepId }
 import ./report { any_of, row, section, table_of }
 import ./roster { PersonId }
 import ./staffing { Plan }
-import ./verdict { Staffed, Verdict }
+import ./verdict { Staffed, Verdict, has_warnings, is_fully_decided }
 
 pub type Summary {
-  staffed: Int = 0,
-  impossible: Int = 0,
-  undecided: Int = 0,
+  staffed: Size = 0,
+  impossible: Size = 0,
+  undecided: Size = 0,
   with_combinations: Int = 0,
   has_risks: Bool = false,
   has_open_questions: Bool = false,
@@ -24,9 +24,37 @@ pub table Status | exit_code: u8 | conclusion: Str {
   undecided      | 4             | "No problem was found, but that isn't an all-clear."
 }
 
-pub fn Summary.new() -> Summary { Summary {} }
+// The status of a procedure that had only this branch.
+pub spec fn status_of(verdict: Verdict) -> Status {
+  match verdict {
+    :impossible(_) => :impossible
+    :staffed(found) if has_warnings(found) => :at_risk
+    :staffed(found) if is_fully_decided(found) => :clear
+    :staffed(_) | :undecided => :undecided
+  }
+}
+
+pub spec fn worse_of(a: Status, b: Status) -> Status {
+  match (a, b) {
+    (:impossible, _) | (_, :impossible) => :impossible
+    (:at_risk, _) | (_, :at_risk) => :at_risk
+    (:undecided, _) | (_, :undecided) => :undecided
+    (:clear, :clear) => :clear
+  }
+}
+
+pub spec fn says_all_clear(text: [u8]) -> Bool { text.ends_with("All clear.\n") }
+
+pub fn Summary.new() -> Summary {
+  claim result.status() is :clear
+
+  Summary {}
+}
 
 pub fn Summary.add(edit self, verdict: Verdict) {
+  // No finding is forgotten, whatever the branches before or after it are like.
+  claim @status() == worse_of((old self).status(), status_of(verdict))
+
   match verdict {
     :staffed(found) => @add_staffed(found)
     :impossible(_) => @impossible += 1
@@ -59,6 +87,8 @@ pub fn Summary.status(self) -> Status {
 fn branches(count: Int) -> Text { count.with_noun("branch", "branches") }
 
 pub fn Summary.describe(self, plan: Plan) -> Text {
+  claim says_all_clear(result) == (@status() is :clear)
+
   var text = "Summary: {@staffed.with_commas()} of {branches(@branch_count())} can be staffed"
   if @impossible > 0 { text.add(", {@impossible.with_commas()} impossible") }
   if @undecided > 0 { text.add(", {@undecided.with_commas()} undecided") }
