@@ -5,7 +5,7 @@ import ./procedure { StepId }
 import ./roster { PersonId }
 import ./search { search }
 import ./solver { Budget }
-import ./staffing { Plan, Question, Staffing, is_possible, is_valid, signer }
+import ./staffing { Plan, Question, Staffing, is_possible, is_valid }
 
 // Without `person`, the steps in `conflict` can't be staffed.
 pub data Indispensable { person: PersonId, conflict: List<StepId> }

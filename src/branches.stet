@@ -1,8 +1,8 @@
 // The routes that a batch can take through a procedure's choices.
 import ./procedure { Decision, Procedure, StepId }
 import ./routes {
-  are_steps_of, skips_nothing, comes_last, decides_properly, is_route, leads_to, parts_earlier_at,
-  precedes, takes_last_options,
+  are_steps_of, comes_last, decides_properly, is_route, leads_to, parts_earlier_at, precedes,
+  takes_last_options,
 }
 
 // `options` has the option that's taken at each choice, or none if the choice isn't reached.
@@ -40,8 +40,6 @@ fn Branch.starting_with(procedure: Procedure, take options: List<Size?>) -> Bran
 
   for at, choice in procedure.choices[options.size..] {
     invariant options.size == (old options).size + at and (old options).is_prefix_of(options)
-    invariant decides_properly(procedure, options)
-    invariant every id in (old options).size..options.size { (options[id] else 0) == 0 }
 
     options.push(if is_reached(choice.path, options) { 0 } else { none })
   }
@@ -79,9 +77,8 @@ pub fn Branch.next(self, procedure: Procedure) -> Branch? {
 
   // No route is passed over, or left when the list ends.
   claim every route: List<Size?> {
-    if is_route(procedure, route)
-        and not (result is some(branch) and not precedes(route, branch.options)) {
-      route == @options or precedes(route, @options)
+    if is_route(procedure, route) and route != @options and not precedes(route, @options) {
+      result is some(branch) and not precedes(route, branch.options)
     }
   }
 
@@ -93,14 +90,6 @@ pub fn Branch.next(self, procedure: Procedure) -> Branch? {
       options.push(option + 1)
       next = Branch.starting_with(procedure, options)
       prove parts_earlier_at(@options, next.options, id)
-      prove every route: List<Size?> {
-        if is_route(procedure, route) and precedes(route, next.options) {
-          route == @options or precedes(route, @options)
-        }
-      } by {
-        skips_nothing(procedure, @options, next.options, id, route)
-      }
-
       return next
     }
   }

@@ -5,9 +5,9 @@
 import bitset { BitSet }
 import ./procedure { StepId }
 import ./roster { PersonId }
-import ./search { Groups, are_groups_of, follows }
+import ./search { Groups, are_groups_of }
 import ./shortage { crowded_part }
-import ./solver { Budget, Openings, separates }
+import ./solver { Budget, Openings }
 import ./staffing {
   Plan, Question, Signature, Staffing, can_go_on, is_qualified, is_valid, may_sign, signer,
 }
@@ -170,17 +170,6 @@ fn Attack.new(plan: Plan, steps: [StepId], viable: [BitSet], at: Size) -> Attack
     }
   }
 
-  prove every signature: Signature {
-    every staffing: Staffing {
-      if partners.has(signature.step)
-          and is_valid(plan, Question { steps, signed: [signature] }, staffing) {
-        is_qualified(plan.procedure, plan.people, target, signature.person)
-      }
-    }
-  } by {
-    prove is_valid(plan, Question { steps }, staffing)
-  }
-
   Attack {
     plan,
     steps,
@@ -252,7 +241,6 @@ fn Attack.ways_to_split(self, partner: StepId, person: PersonId) -> List<Signatu
 
   var ways = List<Signature>()
   for at, step in @rivals {
-    invariant every way in ways { @steps[..@at].has(way.step) }
     invariant every history: Staffing {
       if @is_reached_by(history)
           and signer(history, partner) == person
@@ -267,7 +255,6 @@ fn Attack.ways_to_split(self, partner: StepId, person: PersonId) -> List<Signatu
   }
 
   for at, step in @partners {
-    invariant every way in ways { @steps[..@at].has(way.step) }
     invariant every history: Staffing {
       if @is_reached_by(history)
           and signer(history, partner) == person
@@ -320,12 +307,6 @@ fn Attack.use_up(self, left: BitSet, signed: [Signature], edit budget: Budget) -
   }
 
   unsigned = @rivals.filter(step => not signed.any(signature => signature.step == step))
-  prove every history: Staffing {
-    if has_signed(@steps, @at, history, signed) and uses_up(history, left, @rivals) {
-      uses_up(history, left, unsigned)
-    }
-  }
-
   if not @has_a_step_for_each(left, unsigned) { return :impossible }
 
   person = left.first_from(0) else panic("signatures that use everyone up aren't harmless")
@@ -352,13 +333,7 @@ fn Attack.use_up(self, left: BitSet, signed: [Signature], edit budget: Budget) -
     match take fate_of(@plan, @steps, more, edit budget) {
       :trap(trap) => return :found(trap)
       :undecided => return :undecided
-      :forbidden => {
-        prove every history: Staffing {
-          if @is_reached_by(history) { not has_signed(@steps, @at, history, more) }
-        } by {
-          was_permitted(@plan, @steps, @at, history, more)
-        }
-      }
+      :forbidden => {}
       :harmless(_) => {
         blocking = @use_up(others, more, edit budget)
         if blocking is not :impossible { return blocking }
@@ -412,10 +387,6 @@ proof fn needs_a_step_each(people: [PersonId], steps: [StepId], history: Staffin
   require every at in 1..people.size { people[at - 1] < people[at] }
   require every person in people { signs_any(history, person, steps) }
   claim people.size <= steps.size
-
-  prove every j in 0..people.size {
-    every i in 0..j { people[i] < people[j] }
-  }
 
   pigeonhole(people, person => Int(person), steps.map(step => signer(history, step)))
 }

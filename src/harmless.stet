@@ -2,10 +2,10 @@
 import bitset { BitSet }
 import ./procedure { StepId }
 import ./roster { PersonId }
-import ./search { Groups, are_groups_of, offers_only_qualified, openings_for, follows, stands_for }
+import ./search { Groups, are_groups_of, follows, offers_only_qualified, openings_for }
 import ./solver { Openings, fills, separates }
 import ./staffing {
-  Plan, Question, Signature, Staffing, is_valid, signer, has_qualified_signers, keeps_restrictions,
+  Plan, Question, Signature, Staffing, has_qualified_signers, is_valid, keeps_restrictions, signer,
 }
 import ./traps { is_harmless }
 
@@ -60,6 +60,8 @@ pub fn Harmless.signers_by_step(self) -> List<BitSet> {
   @groups.leaders.map(leader => @signers[leader])
 }
 
+// Adds the staffing's signers, and everyone who could stand in for one of them. Only the claims
+// read `_plan` and `_steps`.
 pub fn Harmless.learn_from(edit self, _plan: Plan, _steps: [StepId], staffing: Staffing) {
   proved require is_sound(self, _plan, _steps)
     and is_valid(_plan, Question { steps: _steps }, staffing)
@@ -72,7 +74,6 @@ pub fn Harmless.learn_from(edit self, _plan: Plan, _steps: [StepId], staffing: S
   }
 
   for leader, candidates in @openings {
-    invariant is_sound(self, _plan, _steps)
     invariant every signature: Signature {
       if knows(old self, signature)
           or (_steps.has(signature.step)
@@ -145,7 +146,6 @@ proof fn can_take_over(
   prove follows(groups.leaders, staffing) and separates(groups.rivals, staffing)
   prove has_qualified_signers(plan, question, changed)
   prove keeps_restrictions(plan, question, changed)
-  prove is_valid(plan, question, changed)
 }
 
 // Gives `person` the steps of `leader`'s group. Only the proof calls this, but a spec function

@@ -56,7 +56,6 @@ fn print_report(plan: Plan, effort: Size) -> Status {
 
   var summary = Summary.new(), branch = Branch.first(plan.procedure)
   loop {
-    invariant is_branch(plan.procedure, branch)
     invariant if summary.status() is :impossible { has_impossible_branch(plan) }
     invariant if summary.status() is :clear {
       every route: List<Size?> {
@@ -68,7 +67,6 @@ fn print_report(plan: Plan, effort: Size) -> Status {
 
     found = verdict.judge(plan, branch.steps, effort)
     summary.add(found)
-    prove if summary.status() is :clear { is_safe_route(plan, branch.options) }
     io.write_stdout(report.describe(plan, summary.branch_count(), branch, found) + "\n")
     branch = branch.next(plan.procedure) else break
   }

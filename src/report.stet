@@ -6,7 +6,7 @@ import ./input { Line }
 import ./procedure { StepId }
 import ./roster { PersonId }
 import ./signatures { EarlySignatures }
-import ./staffing { Plan, Signature }
+import ./staffing { Plan }
 import ./traps { Trap }
 import ./verdict { Staffed, Verdict }
 

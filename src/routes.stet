@@ -64,37 +64,5 @@ pub proof fn comes_last(procedure: Procedure, last: [Size?], other: [Size?], sta
   decreases last.size - start
 
   if start == last.size { return }
-  if other[start] == last[start] {
-    comes_last(procedure, last, other, start + 1)
-  } else {
-    prove parts_earlier_at(other, last, start)
-  }
-}
-
-// As on an odometer, no route lies between `last` and the one that moves on at choice `id`.
-pub proof fn skips_nothing(
-  procedure: Procedure,
-  last: [Size?],
-  next: [Size?],
-  id: Size,
-  other: [Size?],
-) {
-  require is_route(procedure, last) and is_route(procedure, other)
-  require id < last.size and next.size == last.size and next[..id] == last[..id]
-  require last[id] is some(option) and next[id] is some(following) and following == option + 1
-  require takes_last_options(procedure, last, id + 1)
-  require every later in id + 1..next.size { (next[later] else 0) == 0 }
-  require precedes(other, next)
-  claim other == last or precedes(other, last)
-
-  prove every at in 0..last.size {
-    if parts_earlier_at(other, next, at) { other == last or precedes(other, last) }
-  } by {
-    prove at <= id
-    if at == id and other[id] == last[id] {
-      comes_last(procedure, last, other, id + 1)
-    } else {
-      prove parts_earlier_at(other, last, at)
-    }
-  }
+  if other[start] == last[start] { comes_last(procedure, last, other, start + 1) }
 }

@@ -4,10 +4,8 @@ import ./absences { can_do_without }
 import ./procedure { StepId }
 import ./routes { are_steps_of, is_route }
 import ./signatures { EarlySignatures, misses_no_dead_end, misses_no_signature }
-import ./staffing {
-  Plan, Question, Signature, Staffing, can_go_on, is_possible, is_valid, may_sign, signer,
-}
-import ./traps { has_signed, is_careful, is_harmless, was_permitted }
+import ./staffing { Plan, Question, Staffing, can_go_on, is_possible, is_valid, may_sign, signer }
+import ./traps { is_careful }
 
 // However the first steps have been signed within the rules, somebody may sign the next.
 pub spec fn never_gets_stuck(plan: Plan, steps: [StepId]) -> Bool {
@@ -61,19 +59,13 @@ pub proof fn nothing_listed_means_never_stuck(found: EarlySignatures, plan: Plan
   claim if lists_nothing(found) { never_gets_stuck(plan, steps) }
 
   if not lists_nothing(found) { return }
+
+  // A signature that a batch has isn't forbidden, and it isn't listed, so it's harmless.
   prove every at in 0..steps.size {
     every history: Staffing {
       if is_valid(plan, Question { steps: steps[..at] }, history) {
         is_careful(plan, steps, at, history)
       }
-    }
-  } by {
-    prove every step in steps[..at] {
-      history.get(step) is some(person) and is_harmless(plan, steps, Signature { step, person })
-    } by {
-      signature = Signature { step, person: history[step] }
-      prove has_signed(steps, at, history, [signature])
-      was_permitted(plan, steps, at, history, [signature])
     }
   }
 }

@@ -93,7 +93,6 @@ pub fn Groups.of(plan: Plan, question: Question) -> Groups {
   leaders = merged.labels(plan.procedure.steps.size)
   var rivals = List.filled(leaders.size, BitSet.new())
   for at, rule in plan.procedure.restrictions {
-    invariant rivals.size == leaders.size
     invariant every staffing: Staffing {
       if is_valid(plan, question, staffing) { separates(rivals, staffing) }
     }
@@ -154,9 +153,7 @@ pub fn openings_for(plan: Plan, question: Question, leaders: [StepId]) -> Openin
   claim offers_only_qualified(result, plan, question.steps, leaders)
 
   var openings: Openings = Map()
-  for at, step in question.steps {
-    invariant offers_only_qualified(openings, plan, question.steps[..at], leaders)
-
+  for step in question.steps {
     var candidates = candidates_for(plan, question, step)
     if openings.get(leaders[step]) is some(earlier) { candidates.retain_all(earlier) }
     openings[leaders[step]] = candidates

@@ -1,9 +1,9 @@
 // Finds the permitted signatures that would leave a batch stuck on a branch.
 import bitset { BitSet }
-import ./roster { PersonId }
 import ./combinations { cannot_be_blocked, find_blocking, has_viable_signers }
 import ./harmless { Harmless, is_sound, knows }
 import ./procedure { StepId }
+import ./roster { PersonId }
 import ./solver { Budget }
 import ./staffing { Plan, Question, Signature, Staffing, is_qualified, is_valid }
 import ./traps { Trap, are_forbidden, fate_of, is_harmless, is_real }
@@ -99,7 +99,6 @@ fn viable_signers(
 
   var viable = harmless.signers_by_step()
   for at, added in found.undecided {
-    invariant every step in _steps { step < viable.size }
     invariant every signature: Signature {
       (signature.step < viable.size and viable[signature.step].has(signature.person))
         == (knows(harmless, signature) or found.undecided[..at].has(signature))
@@ -113,7 +112,6 @@ fn viable_signers(
       knows(harmless, signature) or found.undecided.has(signature)
     }
   } by {
-    prove _steps[.._steps.size] == _steps
     prove not are_forbidden(_plan, _steps, [signature])
   }
 
@@ -129,6 +127,7 @@ fn viable_signers(
   viable
 }
 
+// The signature needs no more searching.
 spec fn is_settled(
   signature: Signature,
   found: EarlySignatures,
@@ -157,14 +156,12 @@ fn find_singles(
 
   var found = EarlySignatures {}
   for at, step in steps {
-    invariant are_real(found.singles, plan, steps) and is_sound(harmless, plan, steps)
     invariant every signature: Signature {
       if steps[..at].has(signature.step) { is_settled(signature, found, harmless, plan, steps) }
     }
 
     people = plan.qualified[step].list()
     for tried, person in people {
-      invariant are_real(found.singles, plan, steps) and is_sound(harmless, plan, steps)
       invariant every signature: Signature {
         if steps[..at].has(signature.step)
             or (signature.step == step and people[..tried].has(signature.person)) {

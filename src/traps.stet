@@ -55,11 +55,6 @@ pub proof fn was_permitted(
 ) {
   require at <= steps.size and is_valid(plan, Question { steps: steps[..at] }, history)
   claim not (has_signed(steps, at, history, signed) and are_forbidden(plan, steps, signed))
-
-  if has_signed(steps, at, history, signed) {
-    prove are_among(signed, steps[..at])
-    prove is_valid(plan, Question { steps: steps[..at], signed }, history)
-  }
 }
 
 // With these signatures, a batch can get as far as the stuck step without breaking a rule. However
@@ -88,17 +83,7 @@ pub fn fate_of(plan: Plan, steps: [StepId], signed: [Signature], edit budget: Bu
   match search(plan, Question { steps: steps[..reached], signed }, edit budget) {
     :found(_) => {}
     :undecided => return :undecided
-    :impossible => {
-      prove every count in reached..=steps.size {
-        every staffing: Staffing {
-          if is_valid(plan, Question { steps: steps[..count], signed }, staffing) {
-            is_valid(plan, Question { steps: steps[..reached], signed }, staffing)
-          }
-        }
-      }
-
-      return :forbidden
-    }
+    :impossible => return :forbidden
   }
 
   while blocked - reached > 1 {
