@@ -42,6 +42,22 @@ test "a restriction relates every two steps, or one step to each of the others" 
     == ["same 0 1", "same 0 2", "same 1 2"]
 }
 
+test "a qualification still counts beside \"anyone\"" {
+  expect parse("step a: {each("anyone, QP", "QP, anyone")}").steps[0].needs == ["qp"]
+}
+
+test "a step is inside every option around it, however deep" {
+  source = "choice c\noption p\noption q\n".repeat(5) + "step a: x\n" + "end\n".repeat(5)
+  expect parse(source).steps[0].path == List.filled_by(5, choice => Decision { choice, option: 1 })
+}
+
+test "a restriction in an option needs a step in that option, or in one inside it" {
+  start = "step a: x;choice c;option p;step b: x;choice d;option p;step e: x"
+  expect problem_in("{start};option q;end;same a, e;option q;end") == "no problem"
+  expect problem_in("{start};same a, b;option q;end;option q;end")
+    == `8: neither "a" nor "b" is in this option, so move this line out of it`
+}
+
 test "a mistake in a step is refused" {
   expect problem_in("# nothing") == "1: the procedure has no steps"
   expect problem_in("stop a: x") == "1: expected step, same, different, choice, option or end"

@@ -46,3 +46,4 @@ for i in $(seq 12); do
 done > procedure
 seq -f 'p%g: operator' 50 > roster
 check 0 'Summary: 4,096 of 4,096 branches can be staffed'
+expect_count 4096 'Branch '
