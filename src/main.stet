@@ -109,6 +109,10 @@ fn main() -> u8 {
     }
   }
 
+  // The exit code agrees with the report's last line, and a report that was cut short isn't clear.
+  claim if print_report returned :clear { result == 0 }
+  claim if print_report failed _ { result == 2 }
+
   // Nothing but the help is printed in any other way, so there's no other all-clear.
   claim print_report.calls.size <= 1
   claim never uses Stdout except [print_report, cli.read, cli.report]
