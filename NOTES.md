@@ -22,7 +22,7 @@
    after them.
 6. An all-clear can be trusted: no one person's absence, and no run of permitted signatures, leaves
    a batch stuck. A search that gives up is reported as undecided, and never as safe or impossible.
-7. Reading drops nothing but comments. Text that could be either a comment or a rule is refused.
+7. Reading drops nothing but comments. A `#` that touches a name, or numbers one, is refused.
 
 ## Other rules
 - Absences are tried one person at a time, and only on branches that can be staffed. So are early

@@ -111,25 +111,46 @@ A search gives up after 10,000 guesses, or as many as `--effort N` says, and the
 was left undecided. Most searches need no guesses at all.
 
 ## What's proved, and what's tested
-These are **proved** of each branch's verdict (`judge` in src/verdict.stet), for any steps, roster and
-effort. src/staffing.stet defines a valid assignment.
+The proofs hold for any procedure, roster and effort. They begin with what the two files were read
+as, so they say nothing about the reading itself. src/staffing.stet defines a valid assignment and a
+permitted signature, src/routes.stet a route, and src/safety.stet an all-clear.
+
+**Proved** of the whole command (src/main.stet):
+- Apart from asking for help, exit code 0 is an all-clear. Every route through the choices can be
+  staffed, and still can without any one person. With everyone present, however a batch's first steps
+  were signed within the rules, somebody may sign the next.
+- A finished report ends with "All clear." just when the exit code is 0. If a write fails, the exit
+  code isn't 0.
+- Exit code 1 means that some branch has no valid assignment.
+
+**Proved** of the branches (src/branches.stet):
+- Every route is a branch, once, and a branch has all of its route's steps, in order, and no others.
+- No branch has steps from two options of one choice, and a restriction counts only where both of its
+  steps are on the branch. So exclusive steps never constrain each other.
+
+**Proved** of each branch's verdict (`judge` in src/verdict.stet), before it's put into words:
 - A branch is called impossible only if it has no valid assignment, and the steps that are blamed
   have none by themselves.
 - Someone is called indispensable only if the branch has no valid assignment without them. It has
   one without anybody else, unless their absence is listed as undecided.
 - Each warning about early signatures is real. With them a batch can reach the step that's named
   without breaking a rule, and it can't get past it.
-- No branch has steps from two options of one choice (src/branches.stet), and a restriction counts
-  only where both of its steps are on the branch. So exclusive steps never constrain each other.
+- Every permitted signature that by itself keeps a batch from being finished is listed, as a warning
+  or as undecided.
+- If a batch that avoids those can still get stuck at a step, then at least one combination is
+  listed, or that step is listed as undecided.
 
 **Checked on every call,** by a test that's itself proved: an example assignment meets all the
 qualifications and restrictions on its branch. The program would stop rather than print one that
 didn't.
 
 **Only tested:**
-- That no dangerous signature is missed. Every single one is listed, and if a batch that avoids those
-  can still get stuck, so is at least one combination. This is compared with a model that tries
-  every history, on small random procedures.
-- That searches finish, and that explanations have no step or signature to spare.
-- Reading the files, listing every branch with all of its steps, the report's words and summary,
-  and the exit code.
+- Reading the files: that each step, qualification, choice and restriction is read as it was written.
+- That each verdict is printed, the report's words and summary, and exit codes 2, 3 and 4.
+- That searches finish without giving up or stopping the program, and so that a safe procedure does
+  get its all-clear.
+- That explanations have no step or signature to spare.
+
+Besides examples, the tests draw small procedures with nested choices, several qualifications for a
+step and both forms of restriction. Each goes through the command as text, and its whole report and
+exit code are compared with a model that tries every history on every route.
