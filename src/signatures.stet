@@ -180,12 +180,6 @@ fn find_singles(
         :undecided => found.undecided.push(signature)
       }
     }
-
-    prove every signature: Signature {
-      if signature.step == step and not people.has(signature.person) {
-        are_forbidden(plan, steps, [signature])
-      }
-    }
   }
 
   found
