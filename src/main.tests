@@ -209,6 +209,20 @@ test "a qualification isn't cut short at a #" with scenarios {
   })
 }
 
+test "one person under two spellings can't verify their own work" with scenarios {
+  (name, respelled) = each(
+    ("Ayşe Yılmaz", "AYŞE YILMAZ"),
+    ("Ali", "ALİ"),
+    ("De Luca", "DeLuca"),
+    ("O'Neil", "O’Neil"),
+  )
+
+  with_tool(() => {
+    expect check(weighing, "{name}: operator;{respelled}: operator;Ben: operator")
+      == refused("roster:2: {respelled} is already listed on line 1")
+  })
+}
+
 test "a report that couldn't be written doesn't pass for an all-clear" with scenarios {
   with_tool(() => {
     write_inputs(weighing, three_operators)
