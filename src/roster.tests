@@ -1,3 +1,6 @@
+import random { Rng }
+import unicode
+
 fn problem_in(source: Str) -> Text {
   _ = parse(source) catch e { return "{e.line_number}: {e.message}" }
   "no problem"
@@ -12,6 +15,44 @@ test "a roster lists people and their qualifications" {
 
 test "nobody can be listed twice, however the name is spelled" {
   expect problem_in("Ana Silva: a\n\nANA  silva: b") == "3: ANA silva is already listed on line 1"
+}
+
+// Each row has the ways that one part of a name gets typed, with a bar between them.
+const letters: List<Text> = [
+  "a|A|\u{ff41}",
+  "i|I|ı|İ|I\u{307}",
+  "é|É|e\u{301}",
+  "ß|SS|ss",
+  "σ|ς|Σ",
+  "fl|FL|\u{fb02}",
+  "李",
+]
+
+const gaps = "| |\t|\u{a0}|\u{200b}|\u{2800}|\u{3164}|-|\u{2011}|–|.|. |'|’|´|`|\u{2bb}|\u{2bc}"
+
+fn one_of(ways: Str, edit rng: Rng) -> Text {
+  choices = ways.split('|').list()
+  choices[rng.below(choices.size)]
+}
+
+fn typed(name: [Int], edit rng: Rng) -> Text {
+  name.map(letter => one_of(letters[letter], edit rng) + one_of(gaps, edit rng)).join("")
+}
+
+test "two names are one person just when they have the same letters" (seed: Int) {
+  var rng = random.new(seed)
+  name = List.filled_by(1 + rng.below(4), _ => rng.below(letters.size))
+  other = name.map(letter => if rng.below(4) == 0 { rng.below(letters.size) } else { letter })
+  problem = problem_in("{typed(name, edit rng)}: a\n{typed(other, edit rng)}: a")
+  if other == name {
+    expect problem.ends_with(" is already listed on line 1")
+  } else {
+    expect problem == "no problem"
+  }
+}
+
+test "an accent, an initial or a number tells two people apart" {
+  expect problem_in("Zoe:\nZoë:\nZoe B.:\nZoe 1:\nZoe 2:") == "no problem"
 }
 
 test "a malformed line is refused" {
