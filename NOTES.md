@@ -31,9 +31,11 @@
   so ruling it out may reveal another.
 - A signature counts as permitted if some run of permitted signatures allows it, even a run that's
   already doomed. So one unsuitable person may be listed for several steps that share a signer.
-- Names that differ only in case, spacing, invisible characters or how an accent was typed are the
-  same name. A person can't be listed twice, and two steps can't share a name, even in different
-  options.
+- Names that differ only in case, the width of a space, invisible characters or how an accent was
+  typed are the same name. Two steps can't share a name, even in different options.
+- A person can't be listed twice, and only letters, accents and digits tell people apart. So
+  `De Luca` is `DeLuca`, `Yılmaz` is `YILMAZ`, and if `Li Na` and `Lina` are two people, one of them
+  needs an initial.
 - Lines end with LF or CR LF. Any other line break in the middle of a line, even in a comment, is
   refused, since an editor may show what follows it as a rule.
 - A qualification that nobody holds isn't an input error. It makes its step's branches impossible.

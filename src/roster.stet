@@ -1,4 +1,5 @@
 // The people who can sign, and what each is qualified for.
+import unicode
 import ./input
 
 // A position in the roster.
@@ -16,7 +17,7 @@ pub fn parse(source: Str) -> List<Person> {
 
     // Someone who was listed twice could verify their own work.
     name = line.name(before)
-    if listed_on.put(name.key, line.number) is some(earlier) {
+    if listed_on.put(letters_of(name), line.number) is some(earlier) {
       fail line.error("{name.text} is already listed on line {earlier}")
     }
 
@@ -25,4 +26,18 @@ pub fn parse(source: Str) -> List<Person> {
   }
 
   people
+}
+
+// People are told apart only by their letters and digits, so "De Luca" is "DeLuca". That would be
+// unsafe for qualifications, where "press 1.2" isn't "press 12".
+fn letters_of(name: input.Name) -> Text {
+  letters = unicode.split_where(name.key, is_separator).join("")
+
+  // Turkish pairs I with ı and İ with i, which Unicode's default case rules don't.
+  unicode.name_key(unicode.nfkc(letters)).replace("ı", "i").replace("i\u{307}", "i")
+}
+
+// Unicode counts these two apostrophes as letters.
+fn is_separator(c: Char) -> Bool {
+  c.is_space() or unicode.is_punctuation_or_symbol(c) or c is '\u{2bb}' | '\u{2bc}'
 }

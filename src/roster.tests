@@ -1,5 +1,4 @@
 import random { Rng }
-import unicode
 
 fn problem_in(source: Str) -> Text {
   _ = parse(source) catch e { return "{e.line_number}: {e.message}" }
