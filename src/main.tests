@@ -187,6 +187,16 @@ test "signatures that are only harmful together are reported" with scenarios {
   })
 }
 
+// Whoever approves the batch can't work on it, and so is always left to release it.
+test "an independent approval before the work and after it is all clear" with scenarios {
+  work = List.filled_by(10, number => "work {number}")
+  steps = (["approve"] + work + ["release"]).map(name => "step {name}: operator").join(";")
+  rules = "different approve: {work.join(", ")};different release: {work.join(", ")}"
+  with_tool(() => {
+    expect check("{steps};{rules}", "{three_operators};Di: operator;Ed: operator").exit_code == 0
+  })
+}
+
 test "a mistake is reported with its file and line" with scenarios {
   with_tool(() => {
     expect check("step a: x;same a, b", "Ana: x") == refused(`procedure:2: there's no step "b"`)
