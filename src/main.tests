@@ -1,4 +1,5 @@
 // These tests run the real main on a simulated machine.
+import random
 import server/scenarios { CommandResult, run_command, start_command, write_file }
 import ./department { Department }
 import ./expected { check_report }
@@ -194,6 +195,48 @@ test "an independent approval before the work and after it is all clear" with sc
   rules = "different approve: {work.join(", ")};different release: {work.join(", ")}"
   with_tool(() => {
     expect check("{steps};{rules}", "{three_operators};Di: operator;Ed: operator").exit_code == 0
+  })
+}
+
+// A procedure in which anyone may do the work, and each sign-off is independent of all of it. A
+// sign-off is given by how many people are qualified for it, counting from the top of the roster.
+fn with_sign_offs(before: [Int], pairs_of_steps: Int, after: [Int]) -> Text {
+  work = List.filled_by(pairs_of_steps, at => "do {at}, verify {at}")
+  var lines = List<Text>()
+  for at, team in before { lines.push(sign_off("approve {at}", team, work)) }
+  for at, pair in work {
+    lines.push("step do {at}: anyone;step verify {at}: anyone;different {pair}")
+  }
+
+  for at, team in after { lines.push(sign_off("release {at}", team, work)) }
+  lines.join(";")
+}
+
+fn sign_off(name: Str, team: Int, work: [Text]) -> Text {
+  "step {name}: top {team};different {name}: {work.join(", ")}"
+}
+
+fn ranked_roster(people: Int) -> Text {
+  List
+    .filled_by(people, rank => {
+      "p{rank}: " + List.filled_by(people - rank, below => "top {rank + below + 1}").join(", ")
+    })
+    .join(";")
+}
+
+// These are too large for the model. There's work enough to use up any team, so a release is safe
+// just when someone who is qualified for it had to approve the batch.
+test "sign-offs in a department of a real size are decided" (seed: Int) with scenarios {
+  var rng = random.new(seed)
+  people = rng.between(5, 15)
+  before = List.filled_by(rng.between(0, 3), _ => rng.between(2, people))
+  after = List.filled_by(rng.between(1, 3), _ => rng.between(2, people))
+  procedure = with_sign_offs(before, rng.between(8, 15), after)
+  is_safe = after.all(releasers => before.any(approvers => approvers <= releasers))
+  with_tool(() => {
+    ended = check(procedure, ranked_roster(people))
+    expect not ended.stdout.contains("gave up")
+    expect ended.exit_code == if is_safe { 0 } else { 3 }
   })
 }
 
