@@ -93,6 +93,8 @@ pub fn find_blocking(
   var budget = Budget { tries: effort }
   blocking = if attack.partners.first() is some(partner) {
     attack.split_from(partner, edit budget)
+  } else if attack.spares_one_of(viable[attack.target]) {
+    :impossible
   } else {
     attack.use_up(viable[attack.target], [], edit budget)
   }
@@ -291,6 +293,24 @@ fn Attack.other_signatures(self, step: StepId, person: PersonId) -> List<Signatu
   }
 
   others.map(other => Signature { step, person: other })
+}
+
+// Whoever signs an earlier step that has all of the target's rivals can't have signed any of them.
+// Guessing would only learn that by trying every way to use up the other people.
+fn Attack.spares_one_of(self, people: BitSet) -> Bool {
+  claim if result {
+    every history: Staffing {
+      if @is_reached_by(history) { not uses_up(history, people, @rivals) }
+    }
+  }
+
+  for step in @steps[..@at] {
+    if @rivals.all(rival => @earlier.rivals[step].has(rival)) and people.has_all(@viable[step]) {
+      return true
+    }
+  }
+
+  false
 }
 
 // A target with no partner is blocked once each of its candidates has signed one of its rivals.
