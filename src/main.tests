@@ -188,6 +188,18 @@ test "signatures that are only harmful together are reported" with scenarios {
   })
 }
 
+test "a dead end at one step doesn't hide one at another" with scenarios {
+  steps = "step a: anyone;step b: anyone;step c: anyone;step review: QP;step release: QP"
+  procedure = "{steps};different review: a, b;different release: a, b, c"
+  with_tool(() => {
+    ended = check(procedure, "Ana:;Ben: QP;Cy: QP")
+    expect ended.stdout.lines().filter(line => line.contains("nobody is left")) == [
+      `    If Ben signs "a" and Cy signs "b", nobody is left for "review".`,
+      `    If Ben signs "a" and Cy signs "c", nobody is left for "release".`,
+    ]
+  })
+}
+
 // Whoever approves the batch can't work on it, and so is always left to release it.
 test "an independent approval before the work and after it is all clear" with scenarios {
   work = List.filled_by(10, number => "work {number}")
