@@ -158,7 +158,9 @@ pub fn Department.world(self, steps: [Size]) -> World {
 pub fn Department.exit_code(self) -> u8 {
   worlds = @routes.map(route => @world(route.steps))
   if worlds.any(world => world.staffings().is_empty()) { return 1 }
-  if worlds.any(world => not world.indispensable().is_empty() or world.can_get_stuck([])) {
+  if worlds.any(
+    world => not world.indispensable().is_empty() or not world.dead_ends([]).is_empty()
+  ) {
     3
   } else {
     0

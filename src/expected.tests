@@ -95,7 +95,9 @@ fn single_lines(world: World, route: Route) -> List<Text> {
 }
 
 fn combination_lines(world: World, route: Route, printed: [Text]) -> List<Text> {
-  if world.can_get_stuck(world.risky_signatures()) { expect not printed.is_empty() }
+  blocked = Set.of(printed.filter_map(line => ids_in(line, "s").last()))
+  expect blocked.size == printed.size
+  expect world.dead_ends(world.risky_signatures()).all(at => blocked.has(route.steps[at]))
 
   printed.map(line => {
     (people, steps) = (ids_in(line, "p"), ids_in(line, "s"))

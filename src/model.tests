@@ -70,9 +70,9 @@ pub fn World.risky_signatures(self) -> List<Signature> {
     .filter(signature => signature.step < @reach([signature]) < @size())
 }
 
-// Whether some permitted signatures, with none of `avoided`, leave nobody for the next step.
-pub fn World.can_get_stuck(self, avoided: [Signature]) -> Bool {
-  @steps().any(count => {
+// The steps for which some permitted signatures, with none of `avoided`, leave nobody.
+pub fn World.dead_ends(self, avoided: [Signature]) -> List<Size> {
+  @steps().filter(count => {
     @histories(count).any(history => {
       avoided.all(each => history.get(each.step) != each.person) and @permitted(history).is_empty()
     })

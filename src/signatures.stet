@@ -36,13 +36,12 @@ pub spec fn misses_no_signature(found: EarlySignatures, plan: Plan, steps: [Step
   }
 }
 
-// Unless a combination is listed, signatures that are each harmless can only block an undecided
-// step.
+// Each step that harmless signatures can block together has a combination, or is undecided.
 pub spec fn misses_no_dead_end(found: EarlySignatures, plan: Plan, steps: [StepId]) -> Bool {
-  if found.combinations.is_empty() {
-    every at in 0..steps.size {
-      found.undecided_steps.has(steps[at]) or cannot_be_blocked(plan, steps, at)
-    }
+  every at in 0..steps.size {
+    found.undecided_steps.has(steps[at])
+      or cannot_be_blocked(plan, steps, at)
+      or any trap in found.combinations { trap.stuck_at == at }
   }
 }
 

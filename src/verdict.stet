@@ -53,7 +53,7 @@ pub fn judge(plan: Plan, steps: [StepId], effort: Size) -> Verdict {
   // No signature that dooms a batch by itself is missed.
   claim if result is :staffed(found) { misses_no_signature(found.signatures, plan, steps) }
 
-  // If a batch can get stuck on signatures that are each harmless, that isn't missed either.
+  // Nor is any step at which a batch can get stuck on signatures that are each harmless.
   claim if result is :staffed(found) { misses_no_dead_end(found.signatures, plan, steps) }
 
   // So a verdict with nothing to report can be trusted.

@@ -60,6 +60,12 @@ fn check_combinations(world: World, effort: Size) {
     expect not signatures.combinations.is_empty()
   }
 
+  blocked = Set.of(signatures.combinations.map(trap => trap.stuck_at))
+  expect blocked.size == signatures.combinations.size
+  for step in world.dead_ends(world.risky_signatures()) {
+    expect blocked.has(step) or signatures.undecided_steps.has(step)
+  }
+
   for trap in signatures.combinations {
     expect trap.stuck_at == world.reach(trap.signed) and trap.stuck_at < world.size()
     for spared in trap.signed {
