@@ -27,8 +27,9 @@
 ## Other rules
 - Absences are tried one person at a time, and only on branches that can be staffed. So are early
   signatures, which assume that everyone is present.
-- A combination of signatures is an example. At most one is given for each step that can be blocked,
-  so ruling it out may reveal another.
+- A combination of signatures is an example. One is given for each step that can be blocked, so
+  ruling it out may reveal another. It takes all of its signatures to block that step, though fewer
+  may block a later one.
 - A signature counts as permitted if some run of permitted signatures allows it, even a run that's
   already doomed. So one unsuitable person may be listed for several steps that share a signer.
 - Names that differ only in case, the width of a space, invisible characters or how an accent was

@@ -137,8 +137,8 @@ permitted signature, src/routes.stet a route, and src/safety.stet an all-clear.
   without breaking a rule, and it can't get past it.
 - Every permitted signature that by itself keeps a batch from being finished is listed, as a warning
   or as undecided.
-- If a batch that avoids those can still get stuck at a step, then at least one combination is
-  listed, or that step is listed as undecided.
+- If a batch that avoids those can still get stuck at a step, then a combination that blocks that
+  step is listed, or the step is listed as undecided.
 
 **Checked on every call,** by a test that's itself proved: an example assignment meets all the
 qualifications and restrictions on its branch. The program would stop rather than print one that

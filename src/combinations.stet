@@ -77,7 +77,8 @@ spec fn uses_up(history: Staffing, people: BitSet, steps: [StepId]) -> Bool {
   }
 }
 
-// Looks for a way to block `steps[at]`.
+// Looks for a way to block `steps[at]`. If there's none, it looks for a way to leave that step only
+// its risky signers, which blocks a later one.
 pub fn find_blocking(
   plan: Plan,
   steps: [StepId],
@@ -87,16 +88,21 @@ pub fn find_blocking(
 ) -> Blocking {
   proved require at < steps.size and has_viable_signers(viable, plan, steps)
   claim if result is :found(trap) { is_real(trap, plan, steps) }
+  claim if result is :found(trap) { trap.stuck_at == at or cannot_be_blocked(plan, steps, at) }
   claim if result is :impossible { cannot_be_blocked(plan, steps, at) }
 
   attack = Attack(plan, steps, viable, at)
   var budget = Budget { tries: effort }
-  blocking = if attack.partners.first() is some(partner) {
+  qualified = plan.qualified[attack.target]
+  var blocking = if attack.partners.first() is some(partner) {
     attack.split_from(partner, edit budget)
-  } else if attack.spares_one_of(viable[attack.target]) {
-    :impossible
   } else {
-    attack.use_up(viable[attack.target], [], edit budget)
+    attack.use_up(qualified, [], at, edit budget)
+  }
+
+  has_risky_signers = not viable[attack.target].has_all(qualified)
+  if blocking is :impossible and attack.partners.is_empty() and has_risky_signers {
+    blocking = attack.use_up(viable[attack.target], [], steps.size, edit budget)
   }
 
   :found(trap) = blocking else return blocking
@@ -180,7 +186,8 @@ fn Attack.new(plan: Plan, steps: [StepId], viable: [BitSet], at: Size) -> Attack
     target,
     earlier,
     partners: partners.list(),
-    rivals: rivals.list(),
+    // A step with many rivals of its own is tried first, while there's still someone free for it.
+    rivals: rivals.list().sorted_by(step => -earlier.rivals[step].count()),
   }
 }
 
@@ -188,7 +195,7 @@ fn Attack.new(plan: Plan, steps: [StepId], viable: [BitSet], at: Size) -> Attack
 // their own on a rival, or someone else's on another partner.
 fn Attack.split_from(self, partner: StepId, edit budget: Budget) -> Blocking {
   proved require @partners.has(partner)
-  claim if result is :found(trap) { is_real(trap, @plan, @steps) }
+  claim if result is :found(trap) { is_real(trap, @plan, @steps) and trap.stuck_at == @at }
   claim if result is :impossible {
     every history: Staffing {
       if @is_reached_by(history) { @is_open_to(history, signer(history, partner)) }
@@ -216,7 +223,8 @@ fn Attack.split_from(self, partner: StepId, edit budget: Budget) -> Blocking {
       if not budget.spend() { return :undecided }
       signed = [Signature { step: partner, person }, second]
       match take fate_of(@plan, @steps, signed, edit budget) {
-        :trap(trap) => return :found(trap)
+        :trap(trap) if trap.stuck_at < @at => {}  // The batch never gets to the target.
+        :trap(trap) if trap.stuck_at == @at => return :found(trap)
         :undecided => return :undecided
         :forbidden => {
           prove every history: Staffing {
@@ -225,7 +233,7 @@ fn Attack.split_from(self, partner: StepId, edit budget: Budget) -> Blocking {
             was_permitted(@plan, @steps, @at, history, signed)
           }
         }
-        :harmless(_) => panic("these signatures leave nobody for the target")
+        :trap(_) | :harmless(_) => panic("these signatures leave nobody for the target")
       }
     }
   }
@@ -314,10 +322,19 @@ fn Attack.spares_one_of(self, people: BitSet) -> Bool {
 }
 
 // A target with no partner is blocked once each of its candidates has signed one of its rivals.
-// `left` has those who haven't yet.
-fn Attack.use_up(self, left: BitSet, signed: [Signature], edit budget: Budget) -> Blocking {
+// `left` has those who haven't yet, and the batch has to get stuck by position `furthest`.
+fn Attack.use_up(
+  self,
+  left: BitSet,
+  signed: [Signature],
+  furthest: Size,
+  edit budget: Budget,
+) -> Blocking {
   proved require every signature in signed { not left.has(signature.person) }
-  claim if result is :found(trap) { is_real(trap, @plan, @steps) }
+  claim if result is :found(trap) {
+    is_real(trap, @plan, @steps) and @at <= trap.stuck_at <= furthest
+  }
+
   claim if result is :impossible {
     every history: Staffing {
       if @is_reached_by(history) and has_signed(@steps, @at, history, signed) {
@@ -327,9 +344,9 @@ fn Attack.use_up(self, left: BitSet, signed: [Signature], edit budget: Budget) -
   }
 
   unsigned = @rivals.filter(step => not signed.any(signature => signature.step == step))
-  if not @has_a_step_for_each(left, unsigned) { return :impossible }
+  if @spares_one_of(left) or not @has_a_step_for_each(left, unsigned) { return :impossible }
 
-  person = left.first_from(0) else panic("signatures that use everyone up aren't harmless")
+  person = left.first_from(0) else panic("signatures that use everyone up block the target")
   var others = copy left
   others.remove(person)
   for tried, step in unsigned {
@@ -351,11 +368,12 @@ fn Attack.use_up(self, left: BitSet, signed: [Signature], edit budget: Budget) -
     }
 
     match take fate_of(@plan, @steps, more, edit budget) {
-      :trap(trap) => return :found(trap)
+      :trap(trap) if trap.stuck_at < @at => {}  // The batch never gets to the target.
+      :trap(trap) if trap.stuck_at <= furthest => return :found(trap)
       :undecided => return :undecided
       :forbidden => {}
-      :harmless(_) => {
-        blocking = @use_up(others, more, edit budget)
+      :trap(_) | :harmless(_) => {
+        blocking = @use_up(others, more, furthest, edit budget)
         if blocking is not :impossible { return blocking }
       }
     }
@@ -411,16 +429,21 @@ proof fn needs_a_step_each(people: [PersonId], steps: [StepId], history: Staffin
   pigeonhole(people, person => Int(person), steps.map(step => signer(history, step)))
 }
 
-// Drops the signatures that the trap doesn't need, and puts the rest in the order they're signed.
+// Drops the signatures that aren't needed to block the step, and puts the rest in the order they're
+// signed.
 fn simplify(plan: Plan, steps: [StepId], take trap: Trap, effort: Size) -> Trap {
   claim if is_real(old trap, plan, steps) { is_real(result, plan, steps) }
+  claim result.stuck_at == (old trap).stuck_at
 
   var budget = Budget { tries: effort }
   for signature in reverse copy trap.signed {
     invariant if is_real(old trap, plan, steps) { is_real(trap, plan, steps) }
 
     fewer = trap.signed.filter(other => other != signature)
-    if fate_of(plan, steps, fewer, edit budget) is :trap(simpler) { trap = simpler }
+    if fate_of(plan, steps, fewer, edit budget) is :trap(simpler)
+        and simpler.stuck_at == trap.stuck_at {
+      trap = simpler
+    }
   }
 
   Trap { signed: trap.signed.sorted_by(signature => signature.step), stuck_at: trap.stuck_at }

@@ -200,6 +200,16 @@ test "a dead end at one step doesn't hide one at another" with scenarios {
   })
 }
 
+test "signatures that leave a step only a risky signer are reported" with scenarios {
+  steps = "step a: QP;step b: QP;step review: anyone;step release: QP"
+  with_tool(() => {
+    expect check(
+      "{steps};different review: a, b;same review, release",
+      "Ana:;Ben: QP;Cy: QP",
+    ).stdout.contains(`If Ben signs "a" and Cy signs "b", nobody is left for "release".`)
+  })
+}
+
 // Whoever approves the batch can't work on it, and so is always left to release it.
 test "an independent approval before the work and after it is all clear" with scenarios {
   work = List.filled_by(10, number => "work {number}")
@@ -249,6 +259,21 @@ test "sign-offs in a department of a real size are decided" (seed: Int) with sce
     ended = check(procedure, ranked_roster(people))
     expect not ended.stdout.contains("gave up")
     expect ended.exit_code == if is_safe { 0 } else { 3 }
+  })
+}
+
+// The release is only blocked if Ana both approves and reviews, and the rest of her team do work.
+test "a dead end that keeps someone for a sign-off is found without giving up" with scenarios {
+  work = List.filled_by(10, number => "work {number}")
+  steps = work.map(name => "step {name}: anyone").join(";")
+  rules =
+    ["approve:", "review:", "release: review,"].map(start => "different {start} {work.join(", ")}")
+  procedure = "step approve: QP;{steps};step review: QA;step release: QP;{rules.join(";")}"
+  people = "Ana: QA, QP;Ben: QA;" + List.filled_by(7, number => "p{number}: QP").join(";")
+  with_tool(() => {
+    ended = check(procedure, people)
+    expect ended.stdout.contains(`Ana signs "review", nobody is left for "release".`)
+    expect not ended.stdout.contains("gave up")
   })
 }
 

@@ -62,14 +62,18 @@ pub fn find_early_signatures(
 
   var combinations = List<Trap>(), undecided_steps = List<StepId>()
   for at, step in steps {
-    invariant if combinations.is_empty() {
-      every done in 0..at {
-        undecided_steps.has(steps[done]) or cannot_be_blocked(plan, steps, done)
-      }
+    invariant every done in 0..at {
+      undecided_steps.has(steps[done])
+        or cannot_be_blocked(plan, steps, done)
+        or any trap in combinations { trap.stuck_at == done }
     }
 
     match take find_blocking(plan, steps, viable, at, effort) {
-      :found(trap) => combinations.push_unique(trap)
+      :found(trap) => {
+        if not combinations.any(listed => listed.stuck_at == trap.stuck_at) {
+          combinations.push(trap)
+        }
+      }
       :impossible => {}
       :undecided => undecided_steps.push(step)
     }

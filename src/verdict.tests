@@ -71,7 +71,7 @@ fn check_combinations(world: World, effort: Size) {
     for spared in trap.signed {
       expect spared.step < trap.stuck_at
       if is_decided {
-        expect world.reach(trap.signed.filter(each => each != spared)) == world.size()
+        expect world.reach(trap.signed.filter(each => each != spared)) > trap.stuck_at
       }
     }
   }
