@@ -9,8 +9,19 @@
   step to different people. A signer who suits only some options is warned about on the others.
 - **What makes a signature "permitted"?** It's taken to mean that the signer is qualified, and breaks
   no restriction with a step that's already signed. Nobody is expected to look ahead.
-- **Should a comment be allowed after other text at all?** It still is. `press #2` and `press # 2`
-  are refused, but `line # B` can't be told from `line` and a comment, and is read as that.
+- **Should a comment be allowed after other text at all?** It is, so `line # B` is read as `line`,
+  and people who hold only `line # A` get an all-clear for it. Banning such comments, or asking for
+  two spaces before them, would stop that, and refuse some files that are accepted now.
+- **Should an absence be tried together with early signatures?** They're tried apart. With two QPs,
+  and a release that's independent of one step, it's all clear. Yet a batch is stuck if one QP signs
+  that step while the other is away. Nor is an absence tried part way through a batch, which would
+  fail every procedure that has a `same`.
+- **Are two choices with one name the same decision?** They aren't, so the report has branches such
+  as `product = sterile, product = oral`, and may call one impossible. They could be linked, or the
+  second refused.
+- **Does `same A: B, C` tie B to C on a branch without A?** It doesn't. `same A, B, C` does.
+- **Should names that only look alike be one person?** `Zoe` and `Zoë` are two, and so are `Ana` with
+  a Latin and with a Cyrillic A. Someone who is listed both ways can verify their own work.
 
 ## Rules that must always hold
 1. An example assignment gives every step of its branch to a qualified person, and keeps every
@@ -20,8 +31,9 @@
 4. Steps on exclusive branches never constrain each other.
 5. A warning about early signatures is real: they're permitted, and the batch can't be finished
    after them.
-6. An all-clear can be trusted: no one person's absence, and no run of permitted signatures, leaves
-   a batch stuck. A search that gives up is reported as undecided, and never as safe or impossible.
+6. An all-clear can be trusted: every branch can be staffed without any one person, and with everyone
+   present, no run of permitted signatures leaves a batch stuck. A search that gives up is reported
+   as undecided, and never as safe or impossible.
 7. Reading drops nothing but comments. A `#` that touches a name, or numbers one, is refused.
 
 ## Other rules

@@ -80,9 +80,9 @@ This roster can't staff the procedure.
 Both are UTF-8 text. Indentation is ignored, and keywords are in lower case. A name may have spaces,
 but no comma, colon or `#`, and its case doesn't matter.
 
-`#` starts a comment. One that could be meant as part of a name is refused, so write `press 2` for
-`press #2`. After other text, a comment needs a space on each side of its `#`, and can't begin with a
-number. A line can't begin with `#` and a digit.
+`#` starts a comment, so write `press 2` for `press #2`. After other text, a comment needs a space on
+each side of its `#`, and can't begin with a number. A line can't begin with `#` and a digit. That
+refuses most names with a `#`, but `line # B` is read as `line`.
 
 A roster has one line for each person, `NAME: QUALIFICATION, ...`. A procedure has these lines:
 
@@ -91,8 +91,9 @@ A roster has one line for each person, `NAME: QUALIFICATION, ...`. A procedure h
 | `step NAME: QUALIFICATION, ...` | One signature, by someone with **all** of these qualifications. Write `anyone` if it needs none. Steps are signed in the order they're listed. |
 | `same A, B, ...` | One person signs all of these steps. |
 | `different A, B, ...` | No two of these steps have the same signer. |
-| `different A: B, C, ...` | A's signer signs none of the others, which may share one. `same` has this form too. |
-| `choice NAME`, `option NAME`, `end` | A batch takes exactly one of a choice's options. An option may be empty, or hold more choices. |
+| `different A: B, C, ...` | A's signer signs none of the others, which may share one. |
+| `same A: B, C, ...` | A's signer signs all of the others. On a branch without A, they needn't share one. |
+| `choice NAME`, `option NAME`, `end` | A batch takes exactly one of a choice's options. An option may be empty, or hold more choices. Each choice is made by itself, even if another has its name. |
 
 A branch is one route through the choices, and a restriction holds between those of its steps that
 are on the branch. Every branch is checked and printed, so each further choice in a row at least
@@ -145,7 +146,8 @@ qualifications and restrictions on its branch. The program would stop rather tha
 didn't.
 
 **Only tested:**
-- Reading the files: that each step, qualification, choice and restriction is read as it was written.
+- Reading the files: that each step, qualification, choice and restriction is read as it was written,
+  and that someone who is listed under two spellings is refused.
 - That each verdict is printed, the report's words and summary, and exit codes 2, 3 and 4.
 - That searches finish without giving up or stopping the program, and so that a safe procedure does
   get its all-clear.
@@ -153,4 +155,5 @@ didn't.
 
 Besides examples, the tests draw small procedures with nested choices, several qualifications for a
 step and both forms of restriction. Each goes through the command as text, and its whole report and
-exit code are compared with a model that tries every history on every route.
+exit code are compared with a model that tries every history on every route. They also draw
+departments of up to 15 people, with sign-offs before and after the work, where no search may give up.
