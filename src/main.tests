@@ -289,6 +289,35 @@ test "a mistake is reported with its file and line" with scenarios {
   })
 }
 
+const misplaced_hash = `a name can't have a "#", and a comment goes on a line of its own`
+
+test "a # after other text is refused in either file" with scenarios {
+  steps = "step weigh: operator;step verify: operator;step release: operator"
+  with_tool(() => {
+    expect check("step fill: line # B", "Ana: line # A;Ben: line # A")
+      == refused("procedure:1: {misplaced_hash}")
+    expect check("step weigh: operator", "Ana: operator;Ben: operator   # in training")
+      == refused("roster:2: {misplaced_hash}")
+    expect check("{steps};different weigh, verify # B, release", three_operators)
+      == refused("procedure:4: {misplaced_hash}")
+  })
+}
+
+test "a comment on a line of its own is skipped in either file" with scenarios {
+  procedure = "# 1. Weighing, on line # B;  #step verify: checker;step weigh: operator"
+  people = "## Day shift;Ana: operator;\t# Cy: press #2;Ben: operator"
+  with_tool(() => {
+    expect check(procedure, people) == printed(0, """
+      Branch 1: can be staffed
+        For example:
+          weigh  Ana
+
+      Summary: 1 of 1 branch can be staffed
+      All clear.
+      """)
+  })
+}
+
 test "a qualification isn't cut short at a #" with scenarios {
   problem = `a name can't have a "#", and a comment here can't begin with a number`
   with_tool(() => {
