@@ -13,6 +13,19 @@ pub fn Line.error(self, message: Str) -> InputError { InputError { line_number: 
 
 // Returns the lines that say something, with each run of spaces or tabs made into one space.
 pub fn read_lines(source: Str) -> List<Line> {
+  // Unless the file is refused, a line is read whole, or else it's blank or all comment.
+  claim if succeeds {
+    every index, raw in source.trim_prefix("\u{feff}").lines() {
+      text = unicode.words(raw).join(" ")
+      result.has(Line { number: index + 1, text }) or text.is_empty() or text.starts_with("#")
+    }
+  }
+
+  // No comment, and no name with a "#", is ever read.
+  claim if succeeds {
+    every line in result { not line.text.has('#') }
+  }
+
   var lines = List<Line>()
   for index, raw in source.trim_prefix("\u{feff}").lines() {
     whole = Line { number: index + 1, text: unicode.words(raw).join(" ") }
