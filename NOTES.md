@@ -9,9 +9,6 @@
   step to different people. A signer who suits only some options is warned about on the others.
 - **What makes a signature "permitted"?** It's taken to mean that the signer is qualified, and breaks
   no restriction with a step that's already signed. Nobody is expected to look ahead.
-- **Should a comment be allowed after other text at all?** It is, so `line # B` is read as `line`,
-  and people who hold only `line # A` get an all-clear for it. Banning such comments, or asking for
-  two spaces before them, would stop that, and refuse some files that are accepted now.
 - **Should an absence be tried together with early signatures?** They're tried apart. With two QPs,
   and a release that's independent of one step, it's all clear. Yet a batch is stuck if one QP signs
   that step while the other is away. Nor is an absence tried part way through a batch, which would
@@ -34,7 +31,8 @@
 6. An all-clear can be trusted: every branch can be staffed without any one person, and with everyone
    present, no run of permitted signatures leaves a batch stuck. A search that gives up is reported
    as undecided, and never as safe or impossible.
-7. Reading drops nothing but comments. A `#` that touches a name, or numbers one, is refused.
+7. A line is read whole, skipped whole as a comment, or refused. No part of a rule or of a person's
+   qualifications is ever dropped.
 
 ## Other rules
 - Absences are tried one person at a time, and only on branches that can be staffed. So are early

@@ -80,9 +80,9 @@ This roster can't staff the procedure.
 Both are UTF-8 text. Indentation is ignored, and keywords are in lower case. A name may have spaces,
 but no comma, colon or `#`, and its case doesn't matter.
 
-`#` starts a comment, so write `press 2` for `press #2`. After other text, a comment needs a space on
-each side of its `#`, and can't begin with a number. A line can't begin with `#` and a digit. That
-refuses most names with a `#`, but `line # B` is read as `line`.
+A comment is a whole line that begins with `#`. It may be indented, and may hold another `#`. Any
+other line with a `#` is refused, so write `line B` for `line # B`. So is a line that begins with `#`
+and a digit, such as `#12: operator`.
 
 A roster has one line for each person, `NAME: QUALIFICATION, ...`. A procedure has these lines:
 
@@ -112,9 +112,14 @@ A search gives up after 10,000 guesses, or as many as `--effort N` says, and the
 was left undecided. Most searches need no guesses at all.
 
 ## What's proved, and what's tested
-The proofs hold for any procedure, roster and effort. They begin with what the two files were read
-as, so they say nothing about the reading itself. src/staffing.stet defines a valid assignment and a
-permitted signature, src/routes.stet a route, and src/safety.stet an all-clear.
+The proofs hold for any procedure, roster and effort. src/staffing.stet defines a valid assignment and
+a permitted signature, src/routes.stet a route, and src/safety.stet an all-clear.
+
+**Proved** of splitting either file into lines (src/input.stet):
+- Unless the file is refused, each line that isn't blank or a comment is passed on whole, apart from
+  its spacing, and none of those has a `#`.
+
+The other proofs begin with what the two files were read as.
 
 **Proved** of the whole command (src/main.stet):
 - Apart from asking for help, exit code 0 is an all-clear. Every route through the choices can be
@@ -146,8 +151,9 @@ qualifications and restrictions on its branch. The program would stop rather tha
 didn't.
 
 **Only tested:**
-- Reading the files: that each step, qualification, choice and restriction is read as it was written,
-  and that someone who is listed under two spellings is refused.
+- The rest of reading the files: that each step, qualification, choice and restriction is read as it
+  was written, that a file with no mistake is accepted, and that someone who is listed under two
+  spellings is refused.
 - That each verdict is printed, the report's words and summary, and exit codes 2, 3 and 4.
 - That searches finish without giving up or stopping the program, and so that a safe procedure does
   get its all-clear.

@@ -81,6 +81,7 @@ fn Department.add_step(edit self, edit rng: Rng) -> Route {
   names = needs.map(need => in_any_case(qualifications[need], edit rng))
   text = "step s{id}: {if needs.is_empty() { "anyone" } else { names.join(", ") }}"
   @steps.push(DrawnStep { needs, text })
+  if id % 3 == 1 { @lines.push("# a note, on #1") }
   @lines.push(text)
   Route { steps: [id] }
 }
@@ -118,9 +119,7 @@ pub fn Department.line_number(self, text: Str) -> Int {
 pub fn Department.procedure(self) -> Text {
   var text = ""
   for at, line in @lines {
-    text.add(
-      if at % 3 == 0 { "\t{line.replace(" ", "  ")} # a note, on #1\r\n" } else { "{line}\n" }
-    )
+    text.add(if at % 3 == 0 { "\t{line.replace(" ", "  ")} \r\n" } else { "{line}\n" })
   }
 
   text

@@ -1,7 +1,7 @@
 // What the roster and the procedure have in common: lines, comments and names.
 import unicode
 
-// A line of input, without its comment or the space around it.
+// A line of input, without the space around it.
 pub data Line { number: Int, text: Text }
 
 pub data InputError { line_number: Int, message: Text }
@@ -28,14 +28,26 @@ pub fn read_lines(source: Str) -> List<Line> {
 
   var lines = List<Line>()
   for index, raw in source.trim_prefix("\u{feff}").lines() {
-    whole = Line { number: index + 1, text: unicode.words(raw).join(" ") }
+    line = Line { number: index + 1, text: unicode.words(raw).join(" ") }
 
     // An editor may show what follows as a line of its own, while here it could be in a comment.
     if unicode.trim(raw).chars.any(is_line_break) {
-      fail whole.error("this line has a line break other than LF or CR LF")
+      fail line.error("this line has a line break other than LF or CR LF")
     }
 
-    line = whole.without_comment()
+    if line.text.starts_with("#") {
+      // This could be a person who goes by a number, as in "#12: operator".
+      if starts_with_digit(line.text.trim_chars("#")) {
+        fail line.error("a name can't have a \"#\", and a comment here can't begin with a number")
+      }
+
+      continue
+    }
+
+    // Nothing can tell a name such as "line # B" from a comment.
+    if line.text.has('#') {
+      fail line.error("a name can't have a \"#\", and a comment goes on a line of its own")
+    }
 
     // Such a character could pass one person off as two, or garble the report.
     for c in line.text.chars {
@@ -50,24 +62,6 @@ pub fn read_lines(source: Str) -> List<Line> {
 
 fn is_line_break(c: Char) -> Bool {
   c is '\r' | '\u{b}' | '\u{c}' | '\u{85}' | '\u{2028}' | '\u{2029}'
-}
-
-// A "#" that could be part of a name, as in "press #2", is refused. Taken as a comment, it would
-// drop the rest of a rule without a word.
-fn Line.without_comment(self) -> Line {
-  (content, some(marked)) = @text.cut('#') else return self
-  comment = marked.trim_chars("#")
-  is_whole_line = content.is_empty()
-  stands_alone = content.ends_with(" ") and (comment.is_empty() or comment.starts_with(" "))
-  if starts_with_digit(if is_whole_line { comment } else { comment.trim() }) {
-    fail @error("a name can't have a \"#\", and a comment here can't begin with a number")
-  }
-
-  if not is_whole_line and not stands_alone {
-    fail @error("a name can't have a \"#\", and a comment here needs a space on each side of it")
-  }
-
-  Line { number: @number, text: content.trim() }
 }
 
 fn starts_with_digit(text: Str) -> Bool { text.chars.first() is some(c) and unicode.is_digit(c) }
@@ -98,7 +92,7 @@ pub fn Line.name(self, part: Str) -> Name {
 pub fn Line.names(self, part: Str) -> List<Name> { part.split(',').map(each => @name(each)) }
 
 test "comments, blank lines and extra space are dropped" {
-  expect read_lines("\u{feff}# title\r\n\r\n \ta \u{a0} b # note\r\nc")
+  expect read_lines("\u{feff}# title\r\n\r\n \ta \u{a0} b \r\nc")
     == [Line { number: 3, text: "a b" }, Line { number: 4, text: "c" }]
 }
 
@@ -109,10 +103,16 @@ test "a # that could be part of a name is refused" {
   expect read_lines("a\n #12: operator") fails InputError { line_number: 2, .. }
 }
 
-test "any other # starts a comment" {
-  whole_line = each("#", "#step b: x", "## Weighing", "# 1. Weighing", "  # on press #2")
-  ending = each(" #", "\t#\tnote", " ## note", " # on press #2")
-  expect read_lines("{whole_line}\na{ending}") == [Line { number: 2, text: "a" }]
+test "a comment after other text is refused, however it's spaced" {
+  before = each("", " ", "   ", "\t", "\u{a0}")
+  comment = each("#", "#note", "#\tnote", "## note", "# on press #2")
+  expect read_lines("a\nb{before}{comment}") fails InputError { line_number: 2, .. }
+}
+
+test "a comment is a whole line" {
+  comment = each("#", "#step b: x", "## Weighing", "# 1. Weighing", "# on press #2")
+  indent = each("", "  ", "\t", "\u{a0}")
+  expect read_lines("{indent}{comment}\na") == [Line { number: 2, text: "a" }]
 }
 
 test "a rule can't be lost behind an unusual line break" {

@@ -319,11 +319,13 @@ test "a comment on a line of its own is skipped in either file" with scenarios {
 }
 
 test "a qualification isn't cut short at a #" with scenarios {
-  problem = `a name can't have a "#", and a comment here can't begin with a number`
   with_tool(() => {
     expect check("step weigh: press #2", "A: press #1;B: press #1")
-      == refused("procedure:1: {problem}")
-    expect check("step weigh: press", "A: press #1;B: press #1") == refused("roster:1: {problem}")
+      == refused("procedure:1: {misplaced_hash}")
+    expect check("step weigh: press", "A: press #1;B: press #1")
+      == refused("roster:1: {misplaced_hash}")
+    expect check("step weigh: press", "A: press;#12: press")
+      == refused(`roster:2: a name can't have a "#", and a comment here can't begin with a number`)
     expect check("step weigh: press 2", "A: press 1;B: press 1").exit_code == 1
   })
 }

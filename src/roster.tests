@@ -6,7 +6,7 @@ fn problem_in(source: Str) -> Text {
 }
 
 test "a roster lists people and their qualifications" {
-  expect parse("Ana Silva: Operator, line  lead\nBen:  # still in training") == [
+  expect parse("Ana Silva: Operator, line  lead\n# still in training\nBen:  ") == [
     Person { name: "Ana Silva", qualifications: Set.of(["operator", "line lead"]) },
     Person { name: "Ben", qualifications: Set() },
   ]
