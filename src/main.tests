@@ -330,6 +330,71 @@ test "a qualification isn't cut short at a #" with scenarios {
   })
 }
 
+fn named_twice(name: Str, first_line: Int, later_line: Int) -> CommandResult {
+  clash = "another choice \"{name}\", on line {first_line}, can be on the same branch"
+  refused("procedure:{later_line}: {clash}, so rename one or merge them")
+}
+
+const result_choice = "choice result;option passes;option fails;end"
+
+test "a choice can't have the name of one that it follows" with scenarios {
+  making = "option sterile;step sterilize: aseptic;option oral;step blend: operator;end"
+  packing = "option sterile;step seal: operator;option oral;step bottle: aseptic;end"
+  steps = "choice product;{making};step inspect: operator;choice product;{packing}"
+  with_tool(() => {
+    expect check("{steps};different sterilize, bottle", "Ana: aseptic, operator;Ben: operator")
+      == named_twice("product", 1, 8)
+  })
+}
+
+test "a choice can't have the name of one that it's inside" with scenarios {
+  inner = "choice RESULT;option passes;option fails;end"
+  procedure = "step weigh: operator;choice result;option passes;option fails;{inner};end"
+  with_tool(() => {
+    expect check(procedure, two_operators) == named_twice("result", 2, 5)
+  })
+}
+
+test "choices in the options of separate choices can't share a name" with scenarios {
+  assay = "choice assay;option skipped;option run;{result_choice};end"
+  dissolution = "choice dissolution;option run;{result_choice};option skipped;end"
+  with_tool(() => {
+    expect check("step weigh: operator;{assay};{dissolution}", two_operators)
+      == named_twice("result", 5, 12)
+  })
+}
+
+test "choices under different options of one choice may share a name" with scenarios {
+  coating = "choice coating;option plain;option coated;{result_choice};end"
+  product = "choice product;option sterile;{result_choice};option oral;{coating};end"
+  with_tool(() => {
+    expect check("step weigh: operator;{product}", two_operators) == printed(0, """
+      Branch 1 (product = sterile, result = passes): can be staffed
+        For example:
+          weigh  Ana
+
+      Branch 2 (product = sterile, result = fails): can be staffed
+        For example:
+          weigh  Ana
+
+      Branch 3 (product = oral, coating = plain): can be staffed
+        For example:
+          weigh  Ana
+
+      Branch 4 (product = oral, coating = coated, result = passes): can be staffed
+        For example:
+          weigh  Ana
+
+      Branch 5 (product = oral, coating = coated, result = fails): can be staffed
+        For example:
+          weigh  Ana
+
+      Summary: 5 of 5 branches can be staffed
+      All clear.
+      """)
+  })
+}
+
 test "one person under two spellings can't verify their own work" with scenarios {
   (name, respelled) = each(
     ("Ayşe Yılmaz", "AYŞE YILMAZ"),
