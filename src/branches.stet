@@ -108,7 +108,7 @@ pub fn Branch.decisions(self, procedure: Procedure) -> List<Text> {
   var decisions = List<Text>()
   for id, choice in procedure.choices {
     if @options[id] is some(option) {
-      decisions.push("{choice.name} = {choice.options[option].text}")
+      decisions.push("{choice.name.text} = {choice.options[option].text}")
     }
   }
 

@@ -9,7 +9,7 @@ import ./input { InputError }
 import ./parser
 import ./report
 import ./roster
-import ./routes { is_route, precedes }
+import ./routes { is_route, names_no_choice_twice, precedes }
 import ./safety { is_all_clear, is_safe_route }
 import ./staffing { Plan, Question, is_possible }
 import ./summary { Status, Summary, says_all_clear }
@@ -107,6 +107,11 @@ fn main() -> u8 {
     any print_report(plan, _) returned :impossible {
       was_asked_about(plan) and has_impossible_branch(plan)
     }
+  }
+
+  // No branch of a report names the same choice twice.
+  claim before report.describe(plan, _, branch, _) {
+    names_no_choice_twice(plan.procedure, branch.options)
   }
 
   // The exit code agrees with the report's last line, and a report that was cut short isn't clear.

@@ -1,6 +1,7 @@
 // Reads a procedure. README.md describes the format.
 import ./input { InputError, Line, Name }
 import ./procedure { Choice, Decision, Procedure, Relation, Restriction, Step, StepId }
+import ./routes { is_route, names_no_choice_twice }
 
 // A restriction may name steps that come after it, so its names are looked up at the end.
 data PendingRestriction { relation: Relation, operands: Text, path: List<Decision>, line: Line }
@@ -14,6 +15,12 @@ type Parser {
 }
 
 pub fn parse(source: Str) -> Procedure {
+  claim if succeeds {
+    every route: List<Size?> {
+      if is_route(result, route) { names_no_choice_twice(result, route) }
+    }
+  }
+
   var parser = Parser {}
   for line in input.read_lines(source) { parser.add_line(line) }
 
@@ -77,7 +84,7 @@ fn Parser.add_step(edit self, line: Line, operands: Str) {
 }
 
 fn Parser.open_choice(edit self, line: Line, name: Name) {
-  @choices.push(Choice { name: name.text, options: [], path: @path_to(line), line })
+  @choices.push(Choice { name, options: [], path: @path_to(line), line })
   @open_choices.push(@choices.size - 1)
 }
 

@@ -1,3 +1,4 @@
+import random { Rng }
 import tasks
 
 const sample = """
@@ -82,6 +83,76 @@ test "a mistake in a choice is refused" {
   expect problem_in("choice c;option p;option q;end c") == `4: "end" goes on a line by itself`
   expect problem_in("option p") == "1: this option isn't inside a choice"
   expect problem_in("end") == "1: there's no choice to end"
+}
+
+// Each row has the ways that one name gets typed.
+const spellings: List<List<Text>> = [
+  ["test result", "TEST Result", "test re\u{200b}sult"],
+  ["qualité", "QUALITE\u{301}"],
+]
+
+// `name` is the same for all of a name's spellings.
+data DrawnChoice { name: Text, typed: Text, line_number: Int }
+
+// A procedure with choices nested at random, of which some share a name.
+data DrawnProcedure { lines: List<Text> = ["step a: x"], choices: List<DrawnChoice> = [] }
+
+// Adds `count` choices in a row, and returns the choices that are made on each route through them.
+fn DrawnProcedure.add_choices(edit self, count: Int, edit rng: Rng) -> List<List<DrawnChoice>> {
+  var routes: List<List<DrawnChoice>> = [[]]
+  for _ in 0..count {
+    if @choices.size == 8 { break }
+    choice = @open_choice(edit rng)
+    var endings = List<List<DrawnChoice>>()
+    for option in 0..rng.between(2, 3) {
+      @lines.push("option {option}")
+      endings.append(@add_choices(rng.below(7) / 3, edit rng))
+    }
+
+    @lines.push("end")
+    routes = routes.flat_map(route => endings.map(ending => route + [choice] + ending))
+  }
+
+  routes
+}
+
+fn DrawnProcedure.open_choice(edit self, edit rng: Rng) -> DrawnChoice {
+  line_number = @lines.size + 1
+  ways: List<Text> = spellings.get(rng.below(5)) else ["c{line_number}"]
+  choice = DrawnChoice { name: ways[0], typed: ways[rng.below(ways.size)], line_number }
+  @lines.push("choice {choice.typed}")
+  @choices.push(choice)
+  choice
+}
+
+// Looks on each route for two choices with one name.
+fn first_clash(choices: [DrawnChoice], routes: [List<DrawnChoice>]) -> Text? {
+  for at, later in choices {
+    for earlier in choices[..at].filter(choice => choice.name == later.name) {
+      if routes.any(route => route.has(earlier) and route.has(later)) {
+        other = "another choice \"{earlier.typed}\", on line {earlier.line_number},"
+        return "{later.line_number}: {other} can be on the same branch, so rename one or merge them"
+      }
+    }
+  }
+
+  none
+}
+
+test "choices that share a name are refused just when some route has both" {
+  var refused = 0, accepted = 0
+  for seed in 0..3000 {
+    var rng = random.new(seed), drawn = DrawnProcedure {}
+    routes = drawn.add_choices(rng.between(1, 2), edit rng)
+    clash = first_clash(drawn.choices, routes)
+    expect problem_in(drawn.lines.join(";")) == (clash else "no problem")
+
+    if Set.of(drawn.choices.map(choice => choice.name)).size < drawn.choices.size {
+      if clash is none { accepted += 1 } else { refused += 1 }
+    }
+  }
+
+  expect refused >= 200 and accepted >= 200
 }
 
 test "a damaged procedure is read or refused, without a panic" (position: u16, byte: u8?) {

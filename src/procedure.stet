@@ -10,7 +10,7 @@ pub data Decision { choice: Size, option: Size }
 // A signer has to have all of `needs`, which are the keys of qualifications. A `path` has the
 // decisions that lead here, from the outermost in.
 pub data Step { name: Text, needs: List<Text>, path: List<Decision>, line: Line }
-pub data Choice { name: Text, options: List<Name>, path: List<Decision>, line: Line }
+pub data Choice { name: Name, options: List<Name>, path: List<Decision>, line: Line }
 
 pub type Relation = same | different
 

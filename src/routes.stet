@@ -25,6 +25,17 @@ pub spec fn decides_properly(procedure: Procedure, route: [Size?]) -> Bool {
   }
 }
 
+// The choices that are made on the route all have different names.
+pub spec fn names_no_choice_twice(procedure: Procedure, route: [Size?]) -> Bool {
+  route.size == procedure.choices.size and every later in 0..route.size {
+    every earlier in 0..later {
+      if route[earlier] is not none and route[later] is not none {
+        procedure.choices[earlier].name.key != procedure.choices[later].name.key
+      }
+    }
+  }
+}
+
 // `steps` has each step that the route leads to and no other, in the order they're listed.
 pub spec fn are_steps_of(procedure: Procedure, route: [Size?], steps: [StepId]) -> Bool {
   (every id in steps {
