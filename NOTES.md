@@ -13,9 +13,6 @@
   and a release that's independent of one step, it's all clear. Yet a batch is stuck if one QP signs
   that step while the other is away. Nor is an absence tried part way through a batch, which would
   fail every procedure that has a `same`.
-- **Are two choices with one name the same decision?** They aren't, so the report has branches such
-  as `product = sterile, product = oral`, and may call one impossible. They could be linked, or the
-  second refused.
 - **Does `same A: B, C` tie B to C on a branch without A?** It doesn't. `same A, B, C` does.
 - **Should names that only look alike be one person?** `Zoe` and `Zoë` are two, and so are `Ana` with
   a Latin and with a Cyrillic A. Someone who is listed both ways can verify their own work.
@@ -33,6 +30,8 @@
    as undecided, and never as safe or impossible.
 7. A line is read whole, skipped whole as a comment, or refused. No part of a rule or of a person's
    qualifications is ever dropped.
+8. No branch of a report names the same choice twice, and no procedure is refused for a name that
+   only exclusive choices share.
 
 ## Other rules
 - Absences are tried one person at a time, and only on branches that can be staffed. So are early

@@ -93,11 +93,14 @@ A roster has one line for each person, `NAME: QUALIFICATION, ...`. A procedure h
 | `different A, B, ...` | No two of these steps have the same signer. |
 | `different A: B, C, ...` | A's signer signs none of the others, which may share one. |
 | `same A: B, C, ...` | A's signer signs all of the others. On a branch without A, they needn't share one. |
-| `choice NAME`, `option NAME`, `end` | A batch takes exactly one of a choice's options. An option may be empty, or hold more choices. Each choice is made by itself, even if another has its name. |
+| `choice NAME`, `option NAME`, `end` | A batch takes exactly one of a choice's options. An option may be empty, or hold more choices. |
 
 A branch is one route through the choices, and a restriction holds between those of its steps that
 are on the branch. Every branch is checked and printed, so each further choice in a row at least
 doubles the time and the report.
+
+Two choices may share a name only if they're under different options of one choice, at any depth.
+Otherwise they can be on one branch, and the procedure is refused: rename one, or merge them.
 
 ## Exit codes
 | Code | Meaning |
@@ -119,7 +122,7 @@ a permitted signature, src/routes.stet a route, and src/safety.stet an all-clear
 - Unless the file is refused, each line that isn't blank or a comment is passed on whole, apart from
   its spacing, and none of those has a `#`.
 
-The other proofs begin with what the two files were read as.
+The other proofs say nothing of whether those lines were understood as they were meant.
 
 **Proved** of the whole command (src/main.stet):
 - Apart from asking for help, exit code 0 is an all-clear. Every route through the choices can be
@@ -128,6 +131,7 @@ The other proofs begin with what the two files were read as.
 - A finished report ends with "All clear." just when the exit code is 0. If a write fails, the exit
   code isn't 0.
 - Exit code 1 means that some branch has no valid assignment.
+- No branch that's reported has two choices whose names were read as the same.
 
 **Proved** of the branches (src/branches.stet):
 - Every route is a branch, once, and a branch has all of its route's steps, in order, and no others.
@@ -154,6 +158,8 @@ didn't.
 - The rest of reading the files: that each step, qualification, choice and restriction is read as it
   was written, that a file with no mistake is accepted, and that someone who is listed under two
   spellings is refused.
+- Which spellings are one name, that exclusive choices may share a name, and the lines that a refusal
+  points to.
 - That each verdict is printed, the report's words and summary, and exit codes 2, 3 and 4.
 - That searches finish without giving up or stopping the program, and so that a safe procedure does
   get its all-clear.

@@ -33,7 +33,7 @@ fn write_blocks(blocks: [Block], depth: Int, edit lines: List<Text>) -> List<Lis
   for block in blocks.first_items(3) {
     var endings = List<List<Text>>()
     if block is :choice(left, right) and depth > 0 {
-      lines.push("choice c;option 1")
+      lines.push("choice c{lines.size};option 1")
       endings.append(write_blocks(left, depth - 1, edit lines))
       lines.push("option 2")
       endings.append(write_blocks(right.first_items(1), depth - 1, edit lines))

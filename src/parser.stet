@@ -1,7 +1,7 @@
 // Reads a procedure. README.md describes the format.
 import ./input { InputError, Line, Name }
 import ./procedure { Choice, Decision, Procedure, Relation, Restriction, Step, StepId }
-import ./routes { is_route, names_no_choice_twice }
+import ./routes { are_exclusive, is_route, names_no_choice_twice }
 
 // A restriction may name steps that come after it, so its names are looked up at the end.
 data PendingRestriction { relation: Relation, operands: Text, path: List<Decision>, line: Line }
@@ -13,6 +13,14 @@ type Parser {
   open_choices: List<Size> = [],
   pending: List<PendingRestriction> = [],
 }
+  // Only choices that are under different options of one choice share a name.
+  claim every later in 0..@choices.size {
+    every earlier in 0..later {
+      if @choices[earlier].name.key == @choices[later].name.key {
+        are_exclusive(@choices[earlier].path, @choices[later].path)
+      }
+    }
+  }
 
 pub fn parse(source: Str) -> Procedure {
   claim if succeeds {
@@ -84,7 +92,15 @@ fn Parser.add_step(edit self, line: Line, operands: Str) {
 }
 
 fn Parser.open_choice(edit self, line: Line, name: Name) {
-  @choices.push(Choice { name, options: [], path: @path_to(line), line })
+  choice = Choice { name, options: [], path: @path_to(line), line }
+
+  // Nothing can tell whether two such choices are one decision or two.
+  if @choices.first_where(each => each.clashes_with(choice)) is some(earlier) {
+    other = "another choice \"{earlier.name.text}\", on line {earlier.line.number},"
+    fail line.error("{other} can be on the same branch, so rename one or merge them")
+  }
+
+  @choices.push(choice)
   @open_choices.push(@choices.size - 1)
 }
 

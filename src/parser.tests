@@ -48,7 +48,8 @@ test "a qualification still counts beside \"anyone\"" {
 }
 
 test "a step is inside every option around it, however deep" {
-  source = "choice c\noption p\noption q\n".repeat(5) + "step a: x\n" + "end\n".repeat(5)
+  choices = List.filled_by(5, depth => "choice c{depth}\noption p\noption q\n")
+  source = choices.join("") + "step a: x\n" + "end\n".repeat(5)
   expect parse(source).steps[0].path == List.filled_by(5, choice => Decision { choice, option: 1 })
 }
 
@@ -106,7 +107,13 @@ fn DrawnProcedure.add_choices(edit self, count: Int, edit rng: Rng) -> List<List
     var endings = List<List<DrawnChoice>>()
     for option in 0..rng.between(2, 3) {
       @lines.push("option {option}")
-      endings.append(@add_choices(rng.below(7) / 3, edit rng))
+      inner_count = match rng.below(10) {
+        0..=5 => 0
+        6..=8 => 1
+        else => 2
+      }
+
+      endings.append(@add_choices(inner_count, edit rng))
     }
 
     @lines.push("end")
@@ -141,9 +148,9 @@ fn first_clash(choices: [DrawnChoice], routes: [List<DrawnChoice>]) -> Text? {
 
 test "choices that share a name are refused just when some route has both" {
   var refused = 0, accepted = 0
-  for seed in 0..3000 {
+  for seed in 0..10_000 {
     var rng = random.new(seed), drawn = DrawnProcedure {}
-    routes = drawn.add_choices(rng.between(1, 2), edit rng)
+    routes = drawn.add_choices(1 + rng.below(4) / 3, edit rng)
     clash = first_clash(drawn.choices, routes)
     expect problem_in(drawn.lines.join(";")) == (clash else "no problem")
 

@@ -26,3 +26,16 @@ pub fn Step.excludes(self, other: Step) -> Bool {
     other.path.any(theirs => mine.choice == theirs.choice and mine.option != theirs.option)
   })
 }
+
+// Whether the two choices have the same name, and can be on one branch. They can, unless their
+// paths part at two options of one choice.
+pub fn Choice.clashes_with(self, other: Choice) -> Bool {
+  if @name.key != other.name.key { return false }
+
+  for depth in 0..min(@path.size, other.path.size) {
+    (mine, theirs) = (@path[depth], other.path[depth])
+    if mine != theirs { return mine.choice != theirs.choice }
+  }
+
+  true
+}

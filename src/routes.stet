@@ -9,6 +9,15 @@ pub spec fn leads_to(route: [Size?], path: [Decision]) -> Bool {
   }
 }
 
+// The paths take different options of one choice, so no route leads to both.
+pub spec fn are_exclusive(a: [Decision], b: [Decision]) -> Bool {
+  any mine in a {
+    any theirs in b {
+      mine.choice == theirs.choice and mine.option != theirs.option
+    }
+  }
+}
+
 // Any one option is taken at each choice that the earlier decisions lead to.
 pub spec fn is_route(procedure: Procedure, route: [Size?]) -> Bool {
   route.size == procedure.choices.size and decides_properly(procedure, route)

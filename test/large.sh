@@ -47,3 +47,11 @@ done > procedure
 seq -f 'p%g: operator' 50 > roster
 check 0 'Summary: 4,096 of 4,096 branches can be staffed'
 expect_count 4096 'Branch '
+
+# A thousand products each have a choice of the same name.
+{
+  printf 'step weigh: operator\nchoice product\n'
+  printf 'option %s\nchoice result\noption passes\noption fails\nend\n' $(seq 1000)
+  echo end
+} > procedure
+check 0 'Summary: 2,000 of 2,000 branches can be staffed'
