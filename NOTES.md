@@ -1,22 +1,5 @@
 # Notes
 
-## Open questions
-- **Are steps signed in the order they're listed?** SPEC.md speaks of "early" and "later" but gives
-  no order, so the listed order is used. It only affects the warnings about early signatures. Steps
-  that can really be signed in either order may have dead ends that the listed order doesn't.
-- **Must a step before a choice have one signer who suits every option?** SPEC.md asks for an
-  assignment "on each branch", so each branch is staffed by itself, and two examples may give that
-  step to different people. A signer who suits only some options is warned about on the others.
-- **What makes a signature "permitted"?** It's taken to mean that the signer is qualified, and breaks
-  no restriction with a step that's already signed. Nobody is expected to look ahead.
-- **Should an absence be tried together with early signatures?** They're tried apart. With two QPs,
-  and a release that's independent of one step, it's all clear. Yet a batch is stuck if one QP signs
-  that step while the other is away. Nor is an absence tried part way through a batch, which would
-  fail every procedure that has a `same`.
-- **Does `same A: B, C` tie B to C on a branch without A?** It doesn't. `same A, B, C` does.
-- **Should names that only look alike be one person?** `Zoe` and `Zoë` are two, and so are `Ana` with
-  a Latin and with a Cyrillic A. Someone who is listed both ways can verify their own work.
-
 ## Rules that must always hold
 1. An example assignment gives every step of its branch to a qualified person, and keeps every
    same-person and different-person restriction on that branch.
@@ -34,8 +17,14 @@
    only exclusive choices share.
 
 ## Other rules
-- Absences are tried one person at a time, and only on branches that can be staffed. So are early
-  signatures, which assume that everyone is present.
+- Steps are signed in the order they're listed.
+- Each branch is staffed by itself, so two examples may give a step before a choice to different
+  people. A signer who suits only some options is warned about on the others.
+- A signature is permitted if the signer is qualified, and breaks no restriction with a step that's
+  already signed. Nobody is expected to look ahead.
+- The report tries absences and early signatures apart, and only on branches that can be staffed. An
+  absence is of one person, for a whole batch. Early signatures assume that everyone is present.
+- `same A: B, C` doesn't tie B to C on a branch without A. `same A, B, C` does.
 - A combination of signatures is an example. One is given for each step that can be blocked, so
   ruling it out may reveal another. It takes all of its signatures to block that step, though fewer
   may block a later one.
@@ -46,6 +35,8 @@
 - A person can't be listed twice, and only letters, accents and digits tell people apart. So
   `De Luca` is `DeLuca`, `Yılmaz` is `YILMAZ`, and if `Li Na` and `Lina` are two people, one of them
   needs an initial.
+- Names that differ by an accent or by alphabet are two people. So someone who is listed as both `Zoe`
+  and `Zoë` isn't caught.
 - Lines end with LF or CR LF. Any other line break in the middle of a line, even in a comment, is
   refused, since an editor may show what follows it as a rule.
 - A qualification that nobody holds isn't an input error. It makes its step's branches impossible.

@@ -114,6 +114,20 @@ Otherwise they can be on one branch, and the procedure is refused: rename one, o
 A search gives up after 10,000 guesses, or as many as `--effort N` says, and the report lists what
 was left undecided. Most searches need no guesses at all.
 
+## Limits
+- Steps are taken to be signed in the order they're listed. If some can really be signed in another
+  order, that may have dead ends which aren't reported.
+- Each branch is staffed by itself. A step before a choice may go to different people on different
+  branches, and there may be no one signer who suits every option.
+- A signature counts as permitted if the signer is qualified, and breaks no restriction with a step
+  that's already signed. Nobody is expected to look ahead.
+- Absences and early signatures are tried apart, and an absence lasts for a whole batch. So after an
+  all-clear, a batch can still get stuck if one person signs early while another is away, or if
+  someone leaves part way through.
+- `same A: B, C` doesn't tie B to C on a branch without A. For that, write `same A, B, C`.
+- Names that differ by an accent or by alphabet are two people. Someone who is listed as both `Zoe`
+  and `Zoë` isn't caught, and could be given their own work to verify.
+
 ## What's proved, and what's tested
 The proofs hold for any procedure, roster and effort. src/staffing.stet defines a valid assignment and
 a permitted signature, src/routes.stet a route, and src/safety.stet an all-clear.
