@@ -15,11 +15,16 @@
    qualifications is ever dropped.
 8. No branch of a report names the same choice twice, and no procedure is refused for a name that
    only exclusive choices share.
+9. A safe batch never gets stuck, whichever options are taken, so long as each signer is one who was
+   called safe and nobody else goes away.
+10. A batch is called stuck only if it can't be finished, and risky only if it's neither safe nor
+    stuck.
+11. A batch whose signatures break a rule is never called safe or complete.
 
 ## Other rules
 - Steps are signed in the order they're listed.
-- Each branch is staffed by itself, so two examples may give a step before a choice to different
-  people. A signer who suits only some options is warned about on the others.
+- The report staffs each branch by itself, so two examples may give a step before a choice to
+  different people. A signer who suits only some options is warned about on the others.
 - A signature is permitted if the signer is qualified, and breaks no restriction with a step that's
   already signed. Nobody is expected to look ahead.
 - The report tries absences and early signatures apart, and only on branches that can be staffed. An
@@ -44,3 +49,14 @@
 - A restriction that's written inside an option is refused if it relates two steps that are both
   outside that option.
 - A procedure needs at least one step, and a choice at least two options. A roster may be empty.
+- A batch file finds a person as the roster tells people apart, by letters, accents and digits. Someone
+  may be listed as away more than once.
+- Of several mistakes in a batch file, one that's wrong by itself, such as an unknown name, is reported
+  before one that only doesn't fit the other lines.
+- Only a restriction between two signed steps is broken. Signatures that no later signer could agree
+  with leave the batch stuck.
+- A signature that completes a batch is called safe.
+- A signer or an option is `undecided` if its count of branches is unknown, even if it's known to be
+  risky. Counts are written as in the report's summary, such as `4,096`.
+- An open branch gets a line that says `undecided` if it isn't known whether it can be finished, or at
+  which step it stops.
