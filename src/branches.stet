@@ -23,7 +23,7 @@ pub spec fn is_branch(procedure: Procedure, branch: Branch) -> Bool {
   is_route(procedure, branch.options) and are_steps_of(procedure, branch.options, branch.steps)
 }
 
-fn is_reached(path: [Decision], options: [Size?]) -> Bool {
+pub fn is_reached(path: [Decision], options: [Size?]) -> Bool {
   claim result == leads_to(options, path)
 
   path.all(

@@ -67,7 +67,7 @@ fn is_line_break(c: Char) -> Bool {
 fn starts_with_digit(text: Str) -> Bool { text.chars.first() is some(c) and unicode.is_digit(c) }
 
 // Two spellings that differ only in case, or in ways that can't be seen, have the same key.
-fn key_of(name: Str) -> Text {
+pub fn key_of(name: Str) -> Text {
   var visible = ""
   for c in name.chars {
     if not unicode.is_default_ignorable(c) { visible.push_char(c) }

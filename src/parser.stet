@@ -88,7 +88,8 @@ fn Parser.add_step(edit self, line: Line, operands: Str) {
   }
 
   needs = line.names(qualifications).map(each => each.key).filter(key => key != "anyone")
-  @steps.push(Step { name: name.text, needs, path: @path_to(line), line })
+  path = @path_to(line)
+  @steps.push(Step { name: name.text, needs, path, choices_before: @choices.size, line })
 }
 
 fn Parser.open_choice(edit self, line: Line, name: Name) {

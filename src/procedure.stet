@@ -8,8 +8,16 @@ pub type StepId = Size
 pub data Decision { choice: Size, option: Size }
 
 // A signer has to have all of `needs`, which are the keys of qualifications. A `path` has the
-// decisions that lead here, from the outermost in.
-pub data Step { name: Text, needs: List<Text>, path: List<Decision>, line: Line }
+// decisions that lead here, from the outermost in. `choices_before` counts the choices that begin
+// above the step, on any branch.
+pub data Step {
+  name: Text,
+  needs: List<Text>,
+  path: List<Decision>,
+  choices_before: Size,
+  line: Line,
+}
+
 pub data Choice { name: Name, options: List<Name>, path: List<Decision>, line: Line }
 
 pub type Relation = same | different

@@ -17,7 +17,7 @@ pub fn parse(source: Str) -> List<Person> {
 
     // Someone who was listed twice could verify their own work.
     name = line.name(before)
-    if listed_on.put(letters_of(name), line.number) is some(earlier) {
+    if listed_on.put(letters_of(name.key), line.number) is some(earlier) {
       fail line.error("{name.text} is already listed on line {earlier}")
     }
 
@@ -30,8 +30,8 @@ pub fn parse(source: Str) -> List<Person> {
 
 // People are told apart only by their letters and digits, so "De Luca" is "DeLuca". That would be
 // unsafe for qualifications, where "press 1.2" isn't "press 12".
-fn letters_of(name: input.Name) -> Text {
-  letters = unicode.split_where(name.key, is_separator).join("")
+pub fn letters_of(key: Str) -> Text {
+  letters = unicode.split_where(key, is_separator).join("")
 
   // Turkish pairs I with ı and İ with i, which Unicode's default case rules don't.
   unicode.name_key(unicode.nfkc(letters)).replace("ı", "i").replace("i\u{307}", "i")
