@@ -31,8 +31,11 @@ pub fn is_reached(path: [Decision], options: [Size?]) -> Bool {
   )
 }
 
-// Goes on from the options that are given, taking the first one at each later choice.
-fn Branch.starting_with(procedure: Procedure, take options: List<Size?>) -> Branch {
+// The option that a choice is held to, if any.
+fn option_given(given: [Size?], choice: Size) -> Size? { try given.get(choice) }
+
+// Goes on from `options`, taking the first option that's open at each later choice.
+fn Branch.starting_with(procedure: Procedure, take options: List<Size?>, given: [Size?]) -> Branch {
   proved require decides_properly(procedure, options)
   claim has_no_exclusive_steps(procedure, result.steps) and is_branch(procedure, result)
   claim (old options).is_prefix_of(result.options)
@@ -41,7 +44,8 @@ fn Branch.starting_with(procedure: Procedure, take options: List<Size?>) -> Bran
   for at, choice in procedure.choices[options.size..] {
     invariant options.size == (old options).size + at and (old options).is_prefix_of(options)
 
-    options.push(if is_reached(choice.path, options) { 0 } else { none })
+    first = option_given(given, options.size) else 0
+    options.push(if is_reached(choice.path, options) { first } else { none })
   }
 
   var steps = List<StepId>()
@@ -52,7 +56,8 @@ fn Branch.starting_with(procedure: Procedure, take options: List<Size?>) -> Bran
   Branch { options, steps }
 }
 
-pub fn Branch.first(procedure: Procedure) -> Branch {
+// `given` has any options that are already settled. Only branches that take them are listed.
+pub fn Branch.first(procedure: Procedure, given: [Size?] = []) -> Branch {
   // No branch has steps from two options of one choice.
   claim has_no_exclusive_steps(procedure, result.steps)
 
@@ -60,11 +65,11 @@ pub fn Branch.first(procedure: Procedure) -> Branch {
   claim is_branch(procedure, result)
   claim every route: List<Size?> { not precedes(route, result.options) }
 
-  Branch.starting_with(procedure, [])
+  Branch.starting_with(procedure, [], given)
 }
 
 // There can be very many branches, so they're made one at a time. Returns none after the last.
-pub fn Branch.next(self, procedure: Procedure) -> Branch? {
+pub fn Branch.next(self, procedure: Procedure, given: [Size?] = []) -> Branch? {
   proved require is_branch(procedure, self)
 
   // No branch has steps from two options of one choice.
@@ -85,10 +90,11 @@ pub fn Branch.next(self, procedure: Procedure) -> Branch? {
   for id, taken in reverse @options {
     invariant takes_last_options(procedure, @options, id)
 
+    if option_given(given, id) is not none { continue }
     if taken is some(option) and option + 1 < procedure.choices[id].options.size {
       var options = copy @options[..id]
       options.push(option + 1)
-      next = Branch.starting_with(procedure, options)
+      next = Branch.starting_with(procedure, options, given)
       prove parts_earlier_at(@options, next.options, id)
       return next
     }
@@ -101,6 +107,15 @@ pub fn Branch.next(self, procedure: Procedure) -> Branch? {
   }
 
   none
+}
+
+// The branches that agree with the options given, in the report's order.
+pub fn open_branches(procedure: Procedure, given: [Size?]) -> List<Branch> {
+  var branch = Branch.first(procedure, given), open = List<Branch>()
+  loop {
+    open.push(branch)
+    branch = branch.next(procedure, given) else return open
+  }
 }
 
 // The decisions that make this branch, such as "assay = fails".

@@ -58,3 +58,15 @@ test "the branches are the routes through the procedure, once each" (blocks: Lis
     expect found[at].ends_with(": start {route.join(" ")}".trim_end())
   }
 }
+
+test "the open branches are those that agree with the options given" {
+  inner = "choice d;option 1;option 2;end"
+  source = "step a: x;choice c;option 1;option 2;{inner};end;choice e;option 1;option 2;end"
+  procedure = parser.parse(source.replace(";", "\n"))
+  expect open_branches(procedure, [none, none, none]).size == 6
+  expect open_branches(procedure, [none, none, 0]).map(branch => branch.options)
+    == [[0, none, 0], [1, 0, 0], [1, 1, 0]]
+  expect open_branches(procedure, [1, none, 1]).map(branch => branch.options)
+    == [[1, 0, 1], [1, 1, 1]]
+  expect open_branches(procedure, [1, 1, 0]).map(branch => branch.options) == [[1, 1, 0]]
+}
