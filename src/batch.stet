@@ -1,8 +1,10 @@
 // A batch that's under way: what has been signed and chosen so far, and who is away.
 import bitset { BitSet }
 import ./branches { is_reached }
-import ./procedure { Procedure, StepId }
-import ./staffing { Staffing }
+import ./input { Line }
+import ./procedure { Procedure, Relation, StepId }
+import ./roster { PersonId }
+import ./staffing { Plan, Staffing }
 
 // `taken` has the option that's given for each choice, if any. It may not have been reached yet.
 pub data Batch { signed: Staffing, taken: List<Size?>, away: BitSet }
@@ -32,4 +34,43 @@ fn Batch.next_choice(self, procedure: Procedure) -> Size? {
   }
 
   none
+}
+
+// The lines of the procedure that the signatures break, once each and in order.
+pub fn Batch.broken_lines(self, plan: Plan) -> List<Line> {
+  var lines = List<Line>()
+  for step, person in @signed {
+    if not plan.qualified[step].has(person) { lines.push(plan.procedure.steps[step].line) }
+  }
+
+  for rule in plan.procedure.restrictions {
+    if @signed.get(rule.first) is some(a) and @signed.get(rule.second) is some(b) {
+      if (a == b) != (rule.relation == :same) { lines.push(rule.line) }
+    }
+  }
+
+  lines.sort_by(line => line.number)
+  lines.dedup()
+  lines
+}
+
+// Those who are present, and permitted to sign this step after the signatures so far.
+pub fn Batch.signers_for(self, plan: Plan, step: StepId) -> BitSet {
+  var people = copy plan.qualified[step]
+  people.remove_all(@away)
+  for rule in plan.procedure.restrictions {
+    if rule.first != step and rule.second != step { continue }
+    other = if rule.first == step { rule.second } else { rule.first }
+    if @signed.get(other) is some(person) { narrow(edit people, rule.relation, person) }
+  }
+
+  people
+}
+
+// Keeps those who may sign a step, given that `signer` has a step with this relation to it.
+pub fn narrow(edit people: BitSet, relation: Relation, signer: PersonId) {
+  match relation {
+    :same => people.retain_all(BitSet.of([signer]))
+    :different => people.remove(signer)
+  }
 }

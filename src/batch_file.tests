@@ -1,5 +1,5 @@
 import bitset { BitSet }
-import ./samples { plan_of }
+import ./samples { batch_of, plan_of }
 
 const sterile = "option sterile;choice result;option passes;option fails;step refilter: anyone;end"
 const oral = "option oral;choice result;option fails;option cracks;step rework: anyone;end"
@@ -7,8 +7,7 @@ const products = "step weigh: anyone;choice product;{sterile};{oral};end;step re
 
 fn sample() -> Plan { plan_of(products, "Ana:;De Luca:;Yılmaz:") }
 
-// A semicolon stands for a line break.
-fn read(source: Str) -> Batch { parse(source.replace(";", "\n"), sample()) }
+fn read(source: Str) -> Batch { batch_of(sample(), source) }
 
 fn refusal(source: Str) -> Text {
   _ = read(source) catch e { return "{e.line_number}: {e.message}" }

@@ -1,4 +1,6 @@
-// Plans for the other tests to use.
+// Plans and batches for the other tests to use.
+import ./batch { Batch }
+import ./batch_file
 import ./parser
 import ./roster
 import ./staffing { Plan }
@@ -6,4 +8,8 @@ import ./staffing { Plan }
 // In both texts, a semicolon stands for a line break.
 pub fn plan_of(procedure: Str, people: Str) -> Plan {
   Plan(parser.parse(procedure.replace(";", "\n")), roster.parse(people.replace(";", "\n")))
+}
+
+pub fn batch_of(plan: Plan, source: Str) -> Batch {
+  batch_file.parse(source.replace(";", "\n"), plan)
 }

@@ -1,9 +1,26 @@
 // Answers a question about a plan, by putting it in the solver's terms.
 import bitset { BitSet }
 import graph { UnionFind }
-import ./procedure { Restriction, StepId }
+import ./procedure { Relation, Restriction, StepId }
 import ./solver { Budget, Openings, Outcome, fills, separates }
 import ./staffing { Plan, Question, Staffing, is_possible, is_qualified, is_valid, signer }
+
+// A restriction that applies, without the line that it came from.
+pub data Link { relation: Relation, first: StepId, second: StepId }
+
+pub fn Link.of(rule: Restriction) -> Link {
+  Link { relation: rule.relation, first: rule.first, second: rule.second }
+}
+
+pub spec fn keeps_links(links: [Link], staffing: Staffing) -> Bool {
+  every link in links {
+    (signer(staffing, link.first) == signer(staffing, link.second)) == (link.relation is :same)
+  }
+}
+
+pub spec fn is_linked(links: [Link], step: StepId) -> Bool {
+  any link in links { link.first == step or link.second == step }
+}
 
 // The restrictions among some steps. Steps that have to share a signer form a group, which is
 // named by its `leaders` entry: the earliest of them. Only leaders have `rivals`.
@@ -14,7 +31,7 @@ pub spec fn follows(leaders: [StepId], staffing: Staffing) -> Bool {
 }
 
 // The groups stand for this restriction.
-pub spec fn stands_for(groups: Groups, rule: Restriction) -> Bool {
+pub spec fn stands_for(groups: Groups, rule: Link) -> Bool {
   a = groups.leaders.get(rule.first) else return true
   b = groups.leaders.get(rule.second) else return true
   match rule.relation {
@@ -33,7 +50,7 @@ pub spec fn are_groups_of(groups: Groups, plan: Plan, question: Question) -> Boo
     })
     and (every rule in plan.procedure.restrictions {
       if question.steps.has(rule.first) and question.steps.has(rule.second) {
-        stands_for(groups, rule)
+        stands_for(groups, Link.of(rule))
       }
     })
     and every staffing: Staffing {
@@ -68,37 +85,57 @@ pub fn Groups.of(plan: Plan, question: Question) -> Groups {
   claim are_groups_of(result, plan, question)
 
   present = BitSet.of(question.steps)
+  var links = List<Link>()
+  for rule in plan.procedure.restrictions {
+    if present.has(rule.first) and present.has(rule.second) { links.push(Link.of(rule)) }
+  }
+
+  Groups.linking(plan.procedure.steps.size, links)
+}
+
+// Groups the steps that are numbered below `count`.
+pub fn Groups.linking(count: Size, links: [Link]) -> Groups {
+  claim result.leaders.size == count and result.rivals.size == count
+  claim every link in links { stands_for(result, link) }
+  claim every step, leader in result.leaders { leader == step or is_linked(links, leader) }
+  claim every staffing: Staffing {
+    if keeps_links(links, staffing) {
+      follows(result.leaders, staffing) and separates(result.rivals, staffing)
+    }
+  }
+
   var merged = UnionFind.new()
-  for at, rule in plan.procedure.restrictions {
-    invariant every step in question.steps { present.has(merged.smallest_in_set(step)) }
-    invariant every done in plan.procedure.restrictions[..at] {
-      if done.relation is :same and present.has(done.first) and present.has(done.second) {
+  for at, link in links {
+    invariant every step: StepId {
+      merged.smallest_in_set(step) == step or is_linked(links, merged.smallest_in_set(step))
+    }
+
+    invariant every done in links[..at] {
+      if done.relation is :same {
         merged.smallest_in_set(done.first) == merged.smallest_in_set(done.second)
       }
     }
 
     invariant every staffing: Staffing {
-      if is_valid(plan, question, staffing) {
+      if keeps_links(links, staffing) {
         every step: StepId {
           signer(staffing, merged.smallest_in_set(step)) == signer(staffing, step)
         }
       }
     }
 
-    if rule.relation is :same and present.has(rule.first) and present.has(rule.second) {
-      _ = merged.union(rule.first, rule.second)
-    }
+    if link.relation is :same { _ = merged.union(link.first, link.second) }
   }
 
-  leaders = merged.labels(plan.procedure.steps.size)
+  leaders = merged.labels(count)
   var rivals = List.filled(leaders.size, BitSet.new())
-  for at, rule in plan.procedure.restrictions {
+  for at, link in links {
     invariant every staffing: Staffing {
-      if is_valid(plan, question, staffing) { separates(rivals, staffing) }
+      if keeps_links(links, staffing) { separates(rivals, staffing) }
     }
 
-    invariant every done in plan.procedure.restrictions[..at] {
-      if done.relation is :different and present.has(done.first) and present.has(done.second) {
+    invariant every done in links[..at] {
+      if done.relation is :different {
         done.first < leaders.size
           and done.second < leaders.size
           and leaders[done.first] < rivals.size
@@ -108,9 +145,9 @@ pub fn Groups.of(plan: Plan, question: Question) -> Groups {
       }
     }
 
-    if rule.relation is :different and present.has(rule.first) and present.has(rule.second) {
-      rivals[leaders[rule.first]].add(leaders[rule.second])
-      rivals[leaders[rule.second]].add(leaders[rule.first])
+    if link.relation is :different {
+      rivals[leaders[link.first]].add(leaders[link.second])
+      rivals[leaders[link.second]].add(leaders[link.first])
     }
   }
 
