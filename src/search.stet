@@ -155,7 +155,7 @@ pub fn Groups.linking(count: Size, links: [Link]) -> Groups {
 }
 
 // Whether two steps need both the same signer and different ones.
-fn Groups.has_inner_rivals(self) -> Bool {
+pub fn Groups.has_inner_rivals(self) -> Bool {
   claim if result {
     every staffing: Staffing { not separates(@rivals, staffing) }
   }
