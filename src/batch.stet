@@ -15,6 +15,18 @@ pub fn Batch.new(procedure: Procedure) -> Batch {
   Batch { signed: Map(), taken: procedure.choices.map(_ => none), away: BitSet.new() }
 }
 
+pub fn Batch.signing(self, step: StepId, person: PersonId) -> Batch {
+  var after = copy self
+  after.signed[step] = person
+  after
+}
+
+pub fn Batch.taking(self, choice: Size, option: Size) -> Batch {
+  var after = copy self
+  after.taken[choice] = option
+  after
+}
+
 // The first step or choice on the batch's route that isn't given. Returns none if it's complete.
 pub fn Batch.next(self, procedure: Procedure) -> Next? {
   choice = @next_choice(procedure)
