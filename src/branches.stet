@@ -120,9 +120,14 @@ pub fn open_branches(procedure: Procedure, given: [Size?]) -> List<Branch> {
 
 // The decisions that make this branch, such as "assay = fails".
 pub fn Branch.decisions(self, procedure: Procedure) -> List<Text> {
+  @decisions_at(procedure, _ => true)
+}
+
+// The same, at only some of the choices.
+pub fn Branch.decisions_at(self, procedure: Procedure, is_wanted: fn(Size) -> Bool) -> List<Text> {
   var decisions = List<Text>()
   for id, choice in procedure.choices {
-    if @options[id] is some(option) {
+    if @options[id] is some(option) and is_wanted(id) {
       decisions.push("{choice.name.text} = {choice.options[option].text}")
     }
   }

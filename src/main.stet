@@ -1,9 +1,13 @@
-// enough-to-sign PROCEDURE ROSTER
+// enough-to-sign PROCEDURE ROSTER [--batch FILE]
 //
-// Reads the two files, and prints a report on each branch as soon as it has been checked.
+// Reads the two files, and prints a report on each branch as soon as it has been checked. Given a
+// batch, it prints advice on that batch instead.
 import cli
 import io
 import system
+import ./advice { advise }
+import ./batch { Batch }
+import ./batch_file
 import ./branches { Branch, is_branch }
 import ./input { InputError }
 import ./parser
@@ -14,18 +18,20 @@ import ./safety { is_all_clear, is_safe_route }
 import ./staffing { Plan, Question, is_possible }
 import ./summary { Status, Summary, says_all_clear }
 import ./verdict
+import ./wording { Conclusion, conclusion_of }
 
 // Checks that a roster can staff each branch of an approval procedure.
 data Options {
   procedure: cli.File,      // the steps, choices and restrictions
   roster: cli.File,         // the people and their qualifications
+  batch: cli.File?,         // advise on a batch that's under way, in place of the report
   effort: Effort = 10_000,  // give up on a search after N guesses
 }
 
 type Effort = Int where 0 <= it <= 1 << 56
 
 Options is cli.Cli {
-  procedure as "PROCEDURE", roster as "ROSTER", effort as "--effort N"
+  procedure as "PROCEDURE", roster as "ROSTER", batch as "--batch FILE", effort as "--effort N"
 }
 
 data BadFile { message: Text }
@@ -75,6 +81,12 @@ fn print_report(plan: Plan, effort: Size) -> Status {
   summary.status()
 }
 
+fn print_advice(plan: Plan, batch: Batch, effort: Size) -> Conclusion {
+  found = advise(plan, batch, effort)
+  io.write_stdout(wording.describe(plan, batch, found))
+  conclusion_of(found)
+}
+
 fn report_error(message: Str) -> u8 {
   io.report(2, "enough-to-sign: {system.unquoted_line(message)}")
 }
@@ -120,7 +132,7 @@ fn main() -> u8 {
 
   // Nothing but the help is printed in any other way, so there's no other all-clear.
   claim print_report.calls.size <= 1
-  claim never uses Stdout except [print_report, cli.read, cli.report]
+  claim never uses Stdout except [print_report, print_advice, cli.read, cli.report]
 
   options = cli.read<Options>("enough-to-sign") catch e { return cli.report(e) }
   plan = Plan(
@@ -128,6 +140,18 @@ fn main() -> u8 {
     read_file(options.roster, roster.parse),
   ) catch e {
     return report_error(e.message)
+  }
+
+  if options.batch is some(file) {
+    batch = read_file(file, source => batch_file.parse(source, plan)) catch e {
+      return report_error(e.message)
+    }
+
+    conclusion = print_advice(plan, batch, options.effort) catch e {
+      return report_error("the advice is incomplete: {e}")
+    }
+
+    return conclusion.exit_code
   }
 
   status = print_report(plan, options.effort) catch e {

@@ -470,3 +470,154 @@ test "a report that's made in a hurry is either complete, or says that it isn't"
     expect unfinished >= 50
   })
 }
+
+fn advice_on(procedure: Str, people: Str, batch: Str, options: Str = "") -> CommandResult {
+  write_file("batch", batch.replace(";", "\n"))
+  check(procedure, people, "--batch batch {options}")
+}
+
+test "a signer who is needed later would leave the batch stuck" with scenarios {
+  steps = "step weigh: operator;step record review: QA;step release: QP"
+  procedure = "{steps};different record review: weigh, release"
+  people = "Ana: operator, QA;Hana: QA;Ivo: QA, QP;De Luca: QA, QP"
+  with_tool(() => {
+    expect advice_on(procedure, people, "# Batch 0417;away DeLuca;signed Weigh: ana")
+      == printed(0, """
+        Next: step record review
+          Hana: safe
+          Ivo: stuck
+        The batch is safe.
+        """)
+  })
+}
+
+test "a batch is risky if a signer has to be picked before the option is known" with scenarios {
+  product = "choice product;option sterile;step fill: aseptic;option oral;step compress: press;end"
+  rules = "same weigh: fill, compress;different clear line, weigh"
+  procedure = "step clear line: operator;step weigh: operator;{product};{rules}"
+  people = "Ana: operator, aseptic;Ben: operator, press;Cy: operator"
+  with_tool(() => {
+    expect advice_on(procedure, people, "") == printed(3, """
+      Next: step clear line
+        Ana: risky (1 of 2 branches can be finished)
+        Ben: risky (1 of 2 branches can be finished)
+        Cy: risky (2 of 2 branches can be finished)
+      The batch is risky.
+      """)
+
+    expect advice_on(procedure, people, "took product: oral") == printed(0, """
+      Next: step clear line
+        Ana: safe
+        Ben: stuck
+        Cy: safe
+      The batch is safe.
+      """)
+  })
+}
+
+test "each dead end is named once, with the options that come before it" with scenarios {
+  retest = "step investigate: investigator;step retest: analyst;different assay, retest"
+  packs = "option blister;step pack blister: operator;option bottle;step pack bottle: bottler"
+  assay = "step assay: analyst;choice assay result;option passes;option fails;{retest};end"
+  people = "Ana: operator;Ben: bottler;Dev: analyst, investigator;Eve: analyst"
+  with_tool(() => {
+    expect advice_on(
+      "{assay};choice packing;{packs};end",
+      people,
+      "signed assay: Dev;away Eve, Ben",
+    )
+      == printed(3, """
+        Next: choice assay result
+          passes: risky (1 of 2 branches can be finished)
+          fails: stuck
+        If assay result = passes, packing = bottle, nobody is left for "pack bottle".
+        If assay result = fails, nobody is left for "retest".
+        The batch is risky.
+        """)
+  })
+}
+
+test "a batch is stuck if someone who has to sign again is away" with scenarios {
+  steps = "step compress: operator;step inspect: checker;step close record: operator"
+  procedure = "{steps};same compress, close record"
+  with_tool(() => {
+    expect advice_on(procedure, "{two_operators};Chloe: checker", "signed compress: Ana;away Ana")
+      == printed(1, """
+        Next: step inspect
+          Chloe: stuck
+        Nobody is left for "close record".
+        The batch is stuck.
+        """)
+  })
+}
+
+test "a batch that breaks a rule gets no advice" with scenarios {
+  batch = "signed release: Ana;signed weigh: Ana;signed verify: Ana"
+  with_tool(() => {
+    expect advice_on("{weighing}, release;step release: QP", "{two_operators};Jo: QP", batch)
+      == printed(5, """
+        Broken: line 3: different weigh, verify, release
+        Broken: line 4: step release: QP
+        The batch breaks the procedure.
+        """)
+  })
+}
+
+test "a batch with nothing left to sign or choose is complete" with scenarios {
+  result = "choice result;option passes;option fails"
+  sterile = "option sterile;{result};step refilter: operator;end"
+  oral = "option oral;{result};step rework: operator;end"
+  procedure =
+    "step weigh: operator;choice product;{sterile};{oral};end;different weigh: refilter, rework"
+  batch = "took result: fails;signed rework: Ben;away Ana;took product: oral;signed weigh: Ana"
+  with_tool(() => {
+    expect advice_on(procedure, two_operators, batch) == printed(0, "The batch is complete.")
+  })
+}
+
+test "a mistake in a batch is reported with its file and line" with scenarios {
+  result = "choice result;option passes;option fails;step retest: analyst;end"
+  procedure = "step assay: analyst;{result};step release: QP"
+  with_tool(() => {
+    expect advice_on(procedure, "Dev: analyst;Jo: QP", "signed assay: Dev;signed release: Jo")
+      == refused(
+        `batch:2: "release" is signed, but no option is given for the earlier choice "result"`
+      )
+
+    expect run_command("procedure roster --batch missing")
+      == refused("missing: no such file or folder")
+  })
+}
+
+test "advice says undecided where a search gave up" with scenarios {
+  triangle = "step a: a;step b: b;step c: c;different a, b, c"
+  procedure = "step start: a;choice lot;option small;option large;step d: d;end;{triangle}"
+  people = "Ana: a, b;Ben: a, c;Cy: b, c"
+  with_tool(() => {
+    expect advice_on(procedure, people, "", "--effort 0") == printed(4, """
+      Next: step start
+        Ana: undecided
+        Ben: undecided
+      If lot = small, it's undecided whether the batch can be finished.
+      If lot = large, nobody is left for "d".
+      The batch is undecided.
+      """)
+
+    expect advice_on("{triangle};step d: d", people, "", "--effort 0") == printed(1, """
+      Next: step a
+        Ana: stuck
+        Ben: stuck
+      It's undecided which step nobody is left for.
+      The batch is stuck.
+      """)
+  })
+}
+
+test "advice that couldn't be written doesn't pass for a safe batch" with scenarios {
+  with_tool(() => {
+    expect advice_on(weighing, three_operators, "").exit_code == 0
+    process = start_command("procedure roster --batch batch")
+    process.close_output()
+    expect process.wait_for_exit(1m) == 2
+  })
+}
