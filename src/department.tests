@@ -40,6 +40,44 @@ pub fn Department.random(seed: Int) -> Department {
   drawn
 }
 
+// Each person lacks one qualification, and early steps are tied to steps in later options. So the
+// right signer often depends on an option that isn't known yet, which `random` hardly ever draws.
+pub fn Department.forked(seed: Int) -> Department {
+  var rng = random.new(seed), drawn = Department { routes: [Route {}] }, early = List<Size>()
+  for person in 0..3 + rng.below(2) {
+    drawn.people.push(numbers_below(qualifications.size).filter(held => held != person))
+  }
+
+  for _ in 0..2 + rng.below(2) {
+    early.push(drawn.steps.size)
+    step = drawn.add_step(edit rng)
+    drawn.routes = in_a_row(drawn.routes, [step])
+
+    name = "c{drawn.lines.size}"
+    drawn.lines.push("choice {name}")
+    var endings = List<Route>(), tied = List<Size>()
+    for option in 0..2 + rng.below(2) {
+      drawn.lines.push("option o{option}")
+      tied.push(drawn.steps.size)
+      endings.push(Route { ..drawn.add_step(edit rng), decisions: ["{name} = o{option}"] })
+    }
+
+    drawn.lines.push("end")
+    drawn.routes = in_a_row(drawn.routes, endings)
+    drawn.tie(early[rng.below(early.size)], tied, is_same: rng.below(2) == 0)
+  }
+
+  for _ in 0..rng.below(4) { drawn.add_rule(edit rng) }
+  drawn
+}
+
+fn Department.tie(edit self, first: Size, others: [Size], is_same: Bool) {
+  keyword = if is_same { "same" } else { "different" }
+  text = "{keyword} s{first}: {others.map(step => "s{step}").join(", ")}"
+  @lines.push(text)
+  @rules.push(DrawnRule { is_same, pairs: others.map(step => (first, step)), text })
+}
+
 // Adds `count` steps or choices, and returns the routes through them.
 fn Department.add_blocks(edit self, count: Int, depth: Int, edit rng: Rng) -> List<Route> {
   var routes: List<Route> = [Route {}]

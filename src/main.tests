@@ -3,6 +3,7 @@ import random
 import server/scenarios { CommandResult, run_command, start_command, write_file }
 import ./department { Department }
 import ./expected { check_report }
+import ./played { DrawnBatch, Printed }
 
 fn with_tool(scene: fn()) { scenarios.run(main, autostart: false, scene) }
 
@@ -619,5 +620,67 @@ test "advice that couldn't be written doesn't pass for a safe batch" with scenar
     process = start_command("procedure roster --batch batch")
     process.close_output()
     expect process.wait_for_exit(1m) == 2
+  })
+}
+
+fn advice_on_drawn(batch: DrawnBatch, seed: Int, options: Str = "") -> CommandResult {
+  advice_on(batch.drawn.procedure(), batch.drawn.roster(), batch.file(seed), options)
+}
+
+fn drawn_batch(seed: Int) -> DrawnBatch {
+  drawn = if seed % 2 == 0 { Department.random(seed) } else { Department.forked(seed) }
+  DrawnBatch.random(drawn, seed + 1)
+}
+
+test "a drawn batch gets the advice that playing every move gives" with scenarios {
+  set_time_limit(120s)
+  with_tool(() => {
+    var endings = Map<Text, Int>(), risky_with_no_dead_end = 0
+    for seed in 0..4000 {
+      batch = drawn_batch(seed)
+      Printed { exit_code, text } = batch.advice()
+      expect advice_on_drawn(batch, seed) == CommandResult { exit_code, stdout: text }
+
+      endings.increment(text.lines().last() else "")
+      if exit_code == 3 and not text.contains("is left for") { risky_with_no_dead_end += 1 }
+    }
+
+    expect endings.size == 5 and endings.all((_, count) => count >= 100)
+    expect risky_with_no_dead_end >= 30
+  })
+}
+
+test "advice that's given in a hurry is right wherever it isn't undecided" with scenarios {
+  set_time_limit(120s)
+  with_tool(() => {
+    var unfinished = 0
+    for seed in 0..2000 {
+      batch = drawn_batch(seed)
+      Printed { exit_code, text } = batch.advice()
+      hurried = advice_on_drawn(batch, seed, "--effort {seed / 2 % 2}")
+      if not hurried.stdout.contains("undecided") {
+        expect hurried == CommandResult { exit_code, stdout: text }
+        continue
+      }
+
+      unfinished += 1
+      expect hurried.stdout.lines()
+        .all(line => line.contains("undecided") or text.lines().has(line))
+      is_undecided = hurried.stdout.ends_with("The batch is undecided.\n")
+      expect hurried.exit_code == if is_undecided { 4 } else { exit_code }
+    }
+
+    expect unfinished >= 50
+  })
+}
+
+test "after an all-clear, a new batch is safe whoever signs first" with scenarios {
+  set_time_limit(120s)
+  with_tool(() => {
+    for seed in 0..1000 {
+      batch = DrawnBatch.empty(drawn_batch(seed).drawn)
+      if check_drawn(batch.drawn).exit_code != 0 { continue }
+      expect advice_on_drawn(batch, seed).stdout.lines()[1..].all(line => line.contains("safe"))
+    }
   })
 }
