@@ -1,5 +1,5 @@
 // Everything that's found out about a batch that's under way.
-import ./batch { Batch, Next }
+import ./batch { Batch, Next, is_batch_of, is_undecided }
 import ./branches { Branch, open_branches }
 import ./finishing { first_blocked, try_to_finish }
 import ./input { Line }
@@ -22,6 +22,8 @@ pub type Standing = safe | stuck | risky | undecided
 
 // `effort` is how many guesses each search may make.
 pub fn advise(plan: Plan, batch: Batch, effort: Size) -> Advice {
+  proved require is_batch_of(plan.procedure, batch)
+
   broken = batch.broken_lines(plan)
   if not broken.is_empty() { return :broken(broken) }
 
@@ -61,6 +63,8 @@ fn signature_moves(
 }
 
 fn option_moves(plan: Plan, batch: Batch, choice: Size, effort: Size) -> List<Move> {
+  proved require is_batch_of(plan.procedure, batch) and is_undecided(plan.procedure, batch, choice)
+
   var moves = List<Move>()
   for option in 0..plan.procedure.choices[choice].options.size {
     after = batch.taking(choice, option)

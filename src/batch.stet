@@ -4,12 +4,43 @@ import ./branches { is_reached }
 import ./input { Line }
 import ./procedure { Procedure, Relation, StepId }
 import ./roster { PersonId }
+import ./routes { is_properly_given, leads_to }
 import ./staffing { Plan, Staffing }
 
 // `taken` has the option that's given for each choice, if any. It may not have been reached yet.
 pub data Batch { signed: Staffing, taken: List<Size?>, away: BitSet }
 
 pub type Next = step(StepId) | choice(Size)
+
+// Whatever is signed or chosen is inside options that are given as taken.
+pub spec fn is_batch_of(procedure: Procedure, batch: Batch) -> Bool {
+  batch.taken.size == procedure.choices.size
+    and is_properly_given(procedure, batch.taken)
+    and every step, _ in batch.signed {
+      step < procedure.steps.size and leads_to(batch.taken, procedure.steps[step].path)
+    }
+}
+
+// The options taken lead to this choice, and it isn't given.
+pub spec fn is_undecided(procedure: Procedure, batch: Batch, id: Int) -> Bool {
+  0 <= id < min(procedure.choices.size, batch.taken.size)
+    and batch.taken[id] is none
+    and leads_to(batch.taken[..id], procedure.choices[id].path)
+}
+
+// The options taken lead to this step, and it isn't signed.
+pub spec fn is_unsigned(procedure: Procedure, batch: Batch, id: StepId) -> Bool {
+  id < procedure.steps.size
+    and leads_to(batch.taken, procedure.steps[id].path)
+    and not batch.signed.has(id)
+}
+
+// The step is still to sign, and no choice has to be made first.
+pub spec fn is_due(procedure: Procedure, batch: Batch, step: StepId) -> Bool {
+  is_unsigned(procedure, batch, step) and every id in 0..procedure.steps[step].choices_before {
+    not is_undecided(procedure, batch, id)
+  }
+}
 
 pub fn Batch.new(procedure: Procedure) -> Batch {
   Batch { signed: Map(), taken: procedure.choices.map(_ => none), away: BitSet.new() }
@@ -29,6 +60,13 @@ pub fn Batch.taking(self, choice: Size, option: Size) -> Batch {
 
 // The first step or choice on the batch's route that isn't given. Returns none if it's complete.
 pub fn Batch.next(self, procedure: Procedure) -> Next? {
+  claim if result is some(:step(id)) { is_due(procedure, self, id) }
+  claim if result is some(:choice(id)) { is_undecided(procedure, self, id) }
+  claim if result is none {
+    (every id in 0..procedure.steps.size { not is_unsigned(procedure, self, id) })
+      and every id in 0..procedure.choices.size { not is_undecided(procedure, self, id) }
+  }
+
   choice = @next_choice(procedure)
   for id, step in procedure.steps {
     if is_reached(step.path, @taken) and not @signed.has(id) {
@@ -41,6 +79,11 @@ pub fn Batch.next(self, procedure: Procedure) -> Next? {
 }
 
 fn Batch.next_choice(self, procedure: Procedure) -> Size? {
+  claim if result is some(id) { is_undecided(procedure, self, id) }
+  claim every id in 0..(result else procedure.choices.size) {
+    not is_undecided(procedure, self, id)
+  }
+
   for id, choice in procedure.choices {
     if @taken[id] is none and is_reached(choice.path, @taken[..id]) { return id }
   }

@@ -1,9 +1,10 @@
 // Reads a batch. README.md describes the format.
-import ./batch { Batch, Next }
+import ./batch { Batch, Next, is_batch_of }
 import ./branches { is_reached }
 import ./input { InputError, Line, Name, key_of }
 import ./procedure { Procedure, StepId }
 import ./roster { PersonId, letters_of }
+import ./routes { is_properly_given, leads_to }
 import ./staffing { Plan }
 
 // Which choice a "took" line means depends on the other options, so it's looked up at the end.
@@ -18,14 +19,16 @@ type Reader {
 }
 
 pub fn parse(source: Str, plan: Plan) -> Batch {
+  claim if succeeds { is_batch_of(plan.procedure, result) }
+
   procedure = plan.procedure
   var reader = Reader.new(plan)
   for line in input.read_lines(source) { reader.add_line(procedure, line) }
 
   batch = Batch { ..reader.batch, taken: options_taken(procedure, reader.pending) }
   next = batch.next(procedure)
-  for id, line in reader.signed_on {
-    step = procedure.steps[id]
+  for id, _ in batch.signed {
+    (step, line) = (procedure.steps[id], reader.signed_on[id])
     if not is_reached(step.path, batch.taken) { fail inside_another_option(line, step.name) }
     if next is some(missing) and skipped(procedure, missing, id) is some(reason) {
       fail line.error("\"{step.name}\" is signed, but {reason}")
@@ -84,6 +87,10 @@ fn Reader.find_person(self, line: Line, name: Name) -> PersonId {
 
 // An outer choice is listed before those inside it, so one pass finds each that's reached.
 fn options_taken(procedure: Procedure, pending: Map<Text, PendingOption>) -> List<Size?> {
+  claim if succeeds {
+    result.size == procedure.choices.size and is_properly_given(procedure, result)
+  }
+
   var taken = List<Size?>(), used = Set<Text>()
   for choice in procedure.choices {
     if is_reached(choice.path, taken) and pending.get(choice.name.key) is some(given) {

@@ -6,7 +6,7 @@ import cli
 import io
 import system
 import ./advice { advise }
-import ./batch { Batch }
+import ./batch { Batch, is_batch_of }
 import ./batch_file
 import ./branches { Branch, is_branch }
 import ./input { InputError }
@@ -82,6 +82,8 @@ fn print_report(plan: Plan, effort: Size) -> Status {
 }
 
 fn print_advice(plan: Plan, batch: Batch, effort: Size) -> Conclusion {
+  proved require is_batch_of(plan.procedure, batch)
+
   found = advise(plan, batch, effort)
   io.write_stdout(wording.describe(plan, batch, found))
   conclusion_of(found)
@@ -107,15 +109,19 @@ spec fn was_asked_about(plan: Plan) -> Bool {
   }
 }
 
+spec fn names_a_batch() -> Bool {
+  any cli.read<Options>(_, _, _, _, _) returned options { options.batch is not none }
+}
+
 fn main() -> u8 {
-  // Exit code 0 is an all-clear, unless the command line only asked for help.
-  claim if result == 0 {
+  // Without a batch, exit code 0 is an all-clear, unless the command line only asked for help.
+  claim if result == 0 and not names_a_batch() {
     (any cli.read<Options>(_, _, _, _, _) failed e { e.reason is :help })
       or any print_report(plan, _) returned :clear { was_asked_about(plan) and is_all_clear(plan) }
   }
 
-  // Exit code 1 means that some branch can't be staffed.
-  claim if result == 1 {
+  // Without a batch, exit code 1 means that some branch can't be staffed.
+  claim if result == 1 and not names_a_batch() {
     any print_report(plan, _) returned :impossible {
       was_asked_about(plan) and has_impossible_branch(plan)
     }
@@ -131,7 +137,7 @@ fn main() -> u8 {
   claim if print_report failed _ { result == 2 }
 
   // Nothing but the help is printed in any other way, so there's no other all-clear.
-  claim print_report.calls.size <= 1
+  claim print_report.calls.size + print_advice.calls.size <= 1
   claim never uses Stdout except [print_report, print_advice, cli.read, cli.report]
 
   options = cli.read<Options>("enough-to-sign") catch e { return cli.report(e) }

@@ -34,6 +34,27 @@ pub spec fn decides_properly(procedure: Procedure, route: [Size?]) -> Bool {
   }
 }
 
+// `given` has options for some of the choices, and the route takes them all.
+pub spec fn agrees_with(route: [Size?], given: [Size?]) -> Bool {
+  every id in 0..given.size {
+    if given[id] is not none { id < route.size and route[id] == given[id] }
+  }
+}
+
+// Each option that's given is one of its choice's, and those that it's inside are given too.
+pub spec fn is_properly_given(procedure: Procedure, given: [Size?]) -> Bool {
+  given.size <= procedure.choices.size and every id in 0..given.size {
+    if given[id] is some(option) {
+      option < procedure.choices[id].options.size
+        and leads_to(given[..id], procedure.choices[id].path)
+    }
+  }
+}
+
+pub spec fn is_given(given: [Size?], id: Int) -> Bool {
+  0 <= id < given.size and given[id] is not none
+}
+
 // The choices that are made on the route all have different names.
 pub spec fn names_no_choice_twice(procedure: Procedure, route: [Size?]) -> Bool {
   route.size == procedure.choices.size and every later in 0..route.size {
@@ -69,20 +90,42 @@ pub spec fn parts_earlier_at(a: [Size?], b: [Size?], id: Int) -> Bool {
     and mine < theirs
 }
 
-// From choice `start` on, the route takes the last option wherever it takes one.
-pub spec fn takes_last_options(procedure: Procedure, route: [Size?], start: Size) -> Bool {
+// From choice `start` on, the route takes the last option wherever it's free to take one.
+pub spec fn takes_last_options(
+  procedure: Procedure,
+  route: [Size?],
+  given: [Size?],
+  start: Size,
+) -> Bool {
   every id in start..min(route.size, procedure.choices.size) {
-    if route[id] is some(option) { option + 1 >= procedure.choices[id].options.size }
+    if route[id] is some(option) and not is_given(given, id) {
+      option + 1 >= procedure.choices[id].options.size
+    }
   }
 }
 
 // Such a route is the last of those that begin as it does.
-pub proof fn comes_last(procedure: Procedure, last: [Size?], other: [Size?], start: Size) {
+pub proof fn comes_last(
+  procedure: Procedure,
+  given: [Size?],
+  last: [Size?],
+  other: [Size?],
+  start: Size,
+) {
   require is_route(procedure, last) and is_route(procedure, other) and start <= last.size
-  require other[..start] == last[..start] and takes_last_options(procedure, last, start)
+  require agrees_with(last, given) and agrees_with(other, given)
+  require other[..start] == last[..start] and takes_last_options(procedure, last, given, start)
   claim other == last or precedes(other, last)
   decreases last.size - start
 
   if start == last.size { return }
-  if other[start] == last[start] { comes_last(procedure, last, other, start + 1) }
+  if other[start] == last[start] { comes_last(procedure, given, last, other, start + 1) }
+}
+
+// A route has only one list of steps.
+pub proof fn have_same_steps(procedure: Procedure, route: [Size?], a: [StepId], b: [StepId]) {
+  require are_steps_of(procedure, route, a) and are_steps_of(procedure, route, b)
+  claim a == b
+
+  same_members_sorted(a, b, (earlier, later) => earlier < later)
 }

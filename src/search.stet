@@ -86,7 +86,16 @@ pub fn Groups.of(plan: Plan, question: Question) -> Groups {
 
   present = BitSet.of(question.steps)
   var links = List<Link>()
-  for rule in plan.procedure.restrictions {
+  for at, rule in plan.procedure.restrictions {
+    invariant every link in links { present.has(link.first) and present.has(link.second) }
+    invariant every staffing: Staffing {
+      if is_valid(plan, question, staffing) { keeps_links(links, staffing) }
+    }
+
+    invariant every done in plan.procedure.restrictions[..at] {
+      if present.has(done.first) and present.has(done.second) { links.has(Link.of(done)) }
+    }
+
     if present.has(rule.first) and present.has(rule.second) { links.push(Link.of(rule)) }
   }
 
