@@ -56,3 +56,20 @@ test "a safe signer settles a batch that was undecided by itself" {
   expect found.outlooks() == [:safe, :safe] and found.standing == :safe
   expect found.dead_ends.is_empty()
 }
+
+// Whoever weighs needs a, or else `other`, so it takes a second try to find someone with both.
+fn weighing(name: Str, other: Str = "b") -> Text {
+  last = "choice {name};option 1;step {name} a: a;option 2;step {name} b: {other};end"
+  "step {name} weigh: anyone;{last};same {name} weigh: {name} a, {name} b"
+}
+
+test "a batch isn't undecided if its options settle it" {
+  people = "Ana: a;Ben: b, c;Cy: a, b"
+  twice = "choice c;option 1;{weighing("x")};option 2;{weighing("y")};end"
+  safe = guidance(twice, people, "", effort: 1)
+  expect safe.outlooks() == [:safe, :safe] and safe.standing == :safe
+
+  uneven = "choice c;option 1;{weighing("x")};{weighing("y")};option 2;{weighing("z", "c")};end"
+  found = guidance(uneven, people, "", effort: 1)
+  expect found.outlooks() == [:undecided, risky(2, 2)] and found.standing == :risky
+}

@@ -3,6 +3,7 @@ import bitset { BitSet }
 import ./branches { is_reached }
 import ./input { Line }
 import ./procedure { Procedure, Relation, StepId }
+import ./prospects { breaks_a_rule, is_after_signing, is_after_taking, is_eligible }
 import ./roster { PersonId }
 import ./routes { is_properly_given, leads_to }
 import ./staffing { Plan, Staffing }
@@ -47,12 +48,16 @@ pub fn Batch.new(procedure: Procedure) -> Batch {
 }
 
 pub fn Batch.signing(self, step: StepId, person: PersonId) -> Batch {
+  claim is_after_signing(result, self, step, person)
+
   var after = copy self
   after.signed[step] = person
   after
 }
 
 pub fn Batch.taking(self, choice: Size, option: Size) -> Batch {
+  claim is_after_taking(result, self, choice, option)
+
   var after = copy self
   after.taken[choice] = option
   after
@@ -93,6 +98,8 @@ fn Batch.next_choice(self, procedure: Procedure) -> Size? {
 
 // The lines of the procedure that the signatures break, once each and in order.
 pub fn Batch.broken_lines(self, plan: Plan) -> List<Line> {
+  claim result.is_empty() == not breaks_a_rule(plan, self)
+
   var lines = List<Line>()
   for step, person in @signed {
     if not plan.qualified[step].has(person) { lines.push(plan.procedure.steps[step].line) }
@@ -111,6 +118,8 @@ pub fn Batch.broken_lines(self, plan: Plan) -> List<Line> {
 
 // Those who are present, and permitted to sign this step after the signatures so far.
 pub fn Batch.signers_for(self, plan: Plan, step: StepId) -> BitSet {
+  claim every person: Int { result.has(person) == is_eligible(plan, self, step, person) }
+
   var people = copy plan.qualified[step]
   people.remove_all(@away)
   for rule in plan.procedure.restrictions {
@@ -124,6 +133,10 @@ pub fn Batch.signers_for(self, plan: Plan, step: StepId) -> BitSet {
 
 // Keeps those who may sign a step, given that `signer` has a step with this relation to it.
 pub fn narrow(edit people: BitSet, relation: Relation, signer: PersonId) {
+  claim every person: Int {
+    people.has(person) == ((old people).has(person) and (person == signer) == (relation is :same))
+  }
+
   match relation {
     :same => people.retain_all(BitSet.of([signer]))
     :different => people.remove(signer)

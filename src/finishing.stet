@@ -2,7 +2,8 @@
 import bitset { BitSet }
 import ./batch { Batch, narrow }
 import ./procedure { StepId }
-import ./puzzle { Puzzle }
+import ./prospects { can_finish, finishes, stops_at }
+import ./puzzle { Puzzle, solves }
 import ./search { Link }
 import ./staffing { Plan, Question, Staffing }
 
@@ -10,6 +11,9 @@ pub type Answer = yes | no | undecided
 
 // The batch mustn't have broken a rule.
 pub fn try_to_finish(plan: Plan, batch: Batch, steps: [StepId], effort: Size) -> Answer {
+  claim if result is :yes { can_finish(plan, batch, steps) }
+  claim if result is :no { not can_finish(plan, batch, steps) }
+
   match take left_to_sign(plan, batch, steps).solve(effort) {
     :found(rest) => {
       var staffing = rest
@@ -27,6 +31,8 @@ pub fn try_to_finish(plan: Plan, batch: Batch, steps: [StepId], effort: Size) ->
 
 // Tests a staffing against the rules and the batch, with no regard for how it was found.
 pub fn is_finished_by(plan: Plan, batch: Batch, steps: [StepId], staffing: Staffing) -> Bool {
+  claim result == finishes(plan, batch, steps, staffing)
+
   plan.accepts(Question { steps }, staffing) and steps.all(step => {
     person = staffing[step]
     if batch.signed.get(step) is some(signer) {
@@ -40,6 +46,12 @@ pub fn is_finished_by(plan: Plan, batch: Batch, steps: [StepId], staffing: Staff
 // The signed steps are left out, and only narrow the others. As openings with one candidate, each
 // would cost the solver a guess.
 pub fn left_to_sign(plan: Plan, batch: Batch, steps: [StepId]) -> Puzzle {
+  claim every staffing: Staffing {
+    if finishes(plan, batch, steps, staffing) { solves(result, staffing) }
+  }
+
+  claim every step, _ in result.openings { steps.has(step) and not batch.signed.has(step) }
+
   var left = Puzzle { size: plan.procedure.steps.size }
   for step in steps {
     if batch.signed.has(step) { continue }
@@ -65,9 +77,18 @@ pub fn left_to_sign(plan: Plan, batch: Batch, steps: [StepId]) -> Puzzle {
 // The position of the first step that no run of permitted signatures gets past, on steps that
 // can't be finished. Returns none if a search gives up.
 pub fn first_blocked(plan: Plan, batch: Batch, steps: [StepId], effort: Size) -> Size? {
+  proved require not can_finish(plan, batch, steps)
+  claim if result is some(at) { stops_at(plan, batch, steps, at) }
+
+  prove finishes(plan, batch, steps[..0], batch.signed)
+
   // The first `reached` steps can be signed, and the first `blocked` can't.
   var reached: Size = 0, blocked = steps.size
   while blocked - reached > 1 {
+    invariant reached < blocked <= steps.size
+    invariant can_finish(plan, batch, steps[..reached])
+    invariant not can_finish(plan, batch, steps[..blocked])
+
     middle = (reached + blocked) / 2
     match try_to_finish(plan, batch, steps[..middle], effort) {
       :yes => reached = middle

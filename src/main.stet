@@ -11,6 +11,7 @@ import ./batch_file
 import ./branches { Branch, is_branch }
 import ./input { InputError }
 import ./parser
+import ./prospects { breaks_a_rule, is_complete, is_risky, is_safe, is_stuck }
 import ./report
 import ./roster
 import ./routes { is_route, names_no_choice_twice, precedes }
@@ -81,8 +82,24 @@ fn print_report(plan: Plan, effort: Size) -> Status {
   summary.status()
 }
 
+// What each exit code says of a batch.
+spec fn deserves(plan: Plan, batch: Batch, exit_code: u8) -> Bool {
+  (exit_code == 5) == breaks_a_rule(plan, batch) and match exit_code {
+    0 => is_safe(plan, batch) or is_complete(plan, batch)
+    1 => is_stuck(plan, batch)
+    3 => is_risky(plan, batch)
+    else => exit_code is 4 | 5
+  }
+}
+
 fn print_advice(plan: Plan, batch: Batch, effort: Size) -> Conclusion {
   proved require is_batch_of(plan.procedure, batch)
+  claim if succeeds { deserves(plan, batch, result.exit_code) }
+
+  // The advice ends with the conclusion that the exit code stands for, and none of it was lost.
+  claim if succeeds {
+    last io.write_stdout(text) returned _ and text.ends_with(result.words)
+  }
 
   found = advise(plan, batch, effort)
   io.write_stdout(wording.describe(plan, batch, found))
@@ -113,6 +130,18 @@ spec fn names_a_batch() -> Bool {
   any cli.read<Options>(_, _, _, _, _) returned options { options.batch is not none }
 }
 
+// The batch is what was read from the file that --batch names.
+spec fn was_given(plan: Plan, batch: Batch) -> Bool {
+  any cli.read<Options>(_, _, _, _, _) returned options {
+    any io.read_text(path, _) returned source {
+      options.batch is some(file)
+        and path == file.path()
+        and batch_file.parse(source, plan) returns parsed
+        and identical(batch, parsed)
+    }
+  }
+}
+
 fn main() -> u8 {
   // Without a batch, exit code 0 is an all-clear, unless the command line only asked for help.
   claim if result == 0 and not names_a_batch() {
@@ -127,6 +156,14 @@ fn main() -> u8 {
     }
   }
 
+  // With a batch, the exit code is true of that batch, unless it's the one for a mistake.
+  claim not names_a_batch() or result == 2 or any print_advice(plan, batch, _) returned conclusion {
+    was_asked_about(plan)
+      and was_given(plan, batch)
+      and result == conclusion.exit_code
+      and deserves(plan, batch, result)
+  }
+
   // No branch of a report names the same choice twice.
   claim before report.describe(plan, _, branch, _) {
     names_no_choice_twice(plan.procedure, branch.options)
@@ -135,6 +172,7 @@ fn main() -> u8 {
   // The exit code agrees with the report's last line, and a report that was cut short isn't clear.
   claim if print_report returned :clear { result == 0 }
   claim if print_report failed _ { result == 2 }
+  claim if print_advice failed _ { result == 2 }
 
   // Nothing but the help is printed in any other way, so there's no other all-clear.
   claim print_report.calls.size + print_advice.calls.size <= 1
