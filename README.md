@@ -2,7 +2,8 @@
 
 Checks an approval procedure against a roster, before the procedure is adopted. For each branch it
 gives an example assignment or says why there's none. It also reports the people whose absence would
-stop work, and the permitted early signatures that would leave nobody eligible later.
+stop work, and the permitted early signatures that would leave nobody eligible later. With
+`--batch FILE`, it says instead who should sign next on a batch that's under way.
 
     stet build
     tmp/main examples/tablets.procedure examples/day-shift.roster
@@ -102,43 +103,120 @@ doubles the time and the report.
 Two choices may share a name only if they're under different options of one choice, at any depth.
 Otherwise they can be on one branch, and the procedure is refused: rename one, or merge them.
 
-## Exit codes
-| Code | Meaning |
-|-|-|
-| 0 | All clear. |
-| 1 | A branch is impossible. |
-| 2 | An argument or a file is wrong, or the report couldn't be written. |
-| 3 | No branch was found impossible, but an absence or early signatures would leave a batch stuck. |
-| 4 | No problem was found, but a search gave up. |
+## A batch that's under way
+    tmp/main examples/tablets.procedure examples/day-shift.roster --batch examples/0417.batch
 
-A search gives up after 10,000 guesses, or as many as `--effort N` says, and the report lists what
-was left undecided. Most searches need no guesses at all.
+The batch:
+
+```
+# Batch 0417
+signed weigh: Ben
+away Elif
+```
+
+The advice:
+
+```
+Next: step verify weighing
+  Ana: risky (1 of 2 branches can be finished)
+  Chloe: stuck
+If assay result = fails, nobody is left for "investigate".
+The batch is risky.
+```
+
+Chloe may verify the weighing, but with Elif away nobody could then release the batch. So Ana should
+sign. The batch can then be finished if the assay passes.
+
+A batch file follows the other files' rules for comments and names. It may be empty, and its lines
+come in any order:
+
+| Line | Meaning |
+|-|-|
+| `signed STEP: PERSON` | Every earlier step and choice on its route has to be given too. |
+| `took CHOICE: OPTION` | This may be given before the choice is reached. Where choices share a name, it means the one inside the options taken. |
+| `away PERSON, ...` | They sign nothing more, but their signatures stand. |
+
+An unknown name is refused. So is a step or a choice that's given twice, or that's inside an option
+which isn't given as taken.
+
+If a signer lacks a qualification, or two signatures break a restriction, those lines of the
+procedure are listed and there's no advice. If nothing is left to sign or choose, the batch is
+complete. Otherwise the advice has three parts:
+1. What the batch would be after each signature that's permitted next, or after each option if a
+   choice is next.
+2. The first step that nobody is left for, on each open branch that already can't be finished. The
+   open branches are those that agree with the options taken.
+3. What the batch is now.
+
+| A batch is | If those who are present |
+|-|-|
+| safe | can finish it whichever options follow, though they learn each only when its choice is reached |
+| stuck | can finish no open branch |
+| risky | can finish some open branch, but can't be sure of finishing |
+
+### How 2 of 2 can be risky
+The count tries each branch by itself, as if its options were known from the start. Take this
+procedure, where Ana is the only one with `aseptic` and Ben the only one with `press`:
+
+```
+step clear line: operator
+step weigh: operator
+choice product
+  option sterile
+    step fill: aseptic
+  option oral
+    step compress: press
+end
+same weigh: fill, compress
+different clear line, weigh
+```
+
+If Cy clears the line, a sterile batch can be finished, with Ana weighing, and so can an oral one,
+with Ben weighing. But someone has to weigh before the product is chosen, and neither suits both. So
+the advice is `Cy: risky (2 of 2 branches can be finished)`. If the product is already known, add
+`took product: oral`, and Cy is safe.
+
+## Exit codes
+| Code | The report | With `--batch` |
+|-|-|-|
+| 0 | All clear. | The batch is safe, or complete. |
+| 1 | A branch is impossible. | It's stuck. |
+| 2 | An argument or a file is wrong, or the output couldn't be written. | The same. |
+| 3 | No branch was found impossible, but an absence or early signatures would leave a batch stuck. | It's risky. |
+| 4 | No problem was found, but a search gave up. | It's undecided. |
+| 5 | | It breaks the procedure. |
+
+A search gives up after 10,000 guesses, or as many as `--effort N` says. The report lists what was
+left undecided, and advice says `undecided` in its place. Most searches need no guesses at all.
 
 ## Limits
+- Advice tries every open branch for every signer, and keeps those branches in memory. With 15 people
+  and 40 steps, six choices of two or three options usually take well under a second.
 - Steps are taken to be signed in the order they're listed. If some can really be signed in another
   order, that may have dead ends which aren't reported.
-- Each branch is staffed by itself. A step before a choice may go to different people on different
-  branches, and there may be no one signer who suits every option.
+- The report staffs each branch by itself. A step before a choice may go to different people on
+  different branches, and there may be no one signer who suits every option.
 - A signature counts as permitted if the signer is qualified, and breaks no restriction with a step
   that's already signed. Nobody is expected to look ahead.
-- Absences and early signatures are tried apart, and an absence lasts for a whole batch. So after an
-  all-clear, a batch can still get stuck if one person signs early while another is away, or if
-  someone leaves part way through.
+- The report tries absences and early signatures apart, and an absence lasts for a whole batch. So
+  after an all-clear, a batch can still get stuck if one person signs early while another is away, or
+  if someone leaves part way through. `--batch` covers those, for one batch.
 - `same A: B, C` doesn't tie B to C on a branch without A. For that, write `same A, B, C`.
 - Names that differ by an accent or by alphabet are two people. Someone who is listed as both `Zoe`
   and `Zoë` isn't caught, and could be given their own work to verify.
 
 ## What's proved, and what's tested
 The proofs hold for any procedure, roster and effort. src/staffing.stet defines a valid assignment and
-a permitted signature, src/routes.stet a route, and src/safety.stet an all-clear.
+a permitted signature, src/routes.stet a route, src/safety.stet an all-clear, and
+src/prospects.stet a safe, stuck or broken batch.
 
-**Proved** of splitting either file into lines (src/input.stet):
+**Proved** of splitting any of the files into lines (src/input.stet):
 - Unless the file is refused, each line that isn't blank or a comment is passed on whole, apart from
   its spacing, and none of those has a `#`.
 
 The other proofs say nothing of whether those lines were understood as they were meant.
 
-**Proved** of the whole command (src/main.stet):
+**Proved** of the whole command, without `--batch` (src/main.stet):
 - Apart from asking for help, exit code 0 is an all-clear. Every route through the choices can be
   staffed, and still can without any one person. With everyone present, however a batch's first steps
   were signed within the rules, somebody may sign the next.
@@ -146,6 +224,21 @@ The other proofs say nothing of whether those lines were understood as they were
   code isn't 0.
 - Exit code 1 means that some branch has no valid assignment.
 - No branch that's reported has two choices whose names were read as the same.
+
+**Proved** of the whole command, with `--batch`, for the batch as it was read:
+- Exit code 0 means that it's safe or complete, 1 that no open branch can be finished, and 3 that it's
+  neither safe nor stuck.
+- Unless the exit code is 2, it's 5 just when a signature breaks a rule, and the advice ends with the
+  sentence for that code. So a batch that breaks a rule is never called safe or complete.
+
+**Proved** of the advice (`advise` in src/advice.stet), before it's put into words:
+- Everyone who is present and permitted to sign the next step is listed, and nobody else. So is each
+  option of the next choice. What's said of each is true, with its count, or else is undecided.
+- Each step that's named as a dead end is the first that its branch can't get past. An open branch
+  with no dead end, not even an undecided one, can be finished.
+- A safe batch isn't stuck, stays safe whichever option is taken, and has a signer for its next step
+  who leaves it safe (src/progress.stet). That signer is called safe, unless a search gives up. So a
+  batch that's only signed by those who are called safe never gets stuck, if nobody else goes away.
 
 **Proved** of the branches (src/branches.stet):
 - Every route is a branch, once, and a branch has all of its route's steps, in order, and no others.
@@ -166,7 +259,8 @@ The other proofs say nothing of whether those lines were understood as they were
 
 **Checked on every call,** by a test that's itself proved: an example assignment meets all the
 qualifications and restrictions on its branch. The program would stop rather than print one that
-didn't.
+didn't. In the same way, a branch is only counted as one that can be finished, and a batch only called
+safe, once the signers that were found have been tested on that branch, or on every open one.
 
 **Only tested:**
 - The rest of reading the files: that each step, qualification, choice and restriction is read as it
@@ -174,12 +268,16 @@ didn't.
   spellings is refused.
 - Which spellings are one name, that exclusive choices may share a name, and the lines that a refusal
   points to.
-- That each verdict is printed, the report's words and summary, and exit codes 2, 3 and 4.
+- That each verdict is printed, the report's words and summary, and its exit codes 2, 3 and 4.
+- Reading a batch file and refusing its mistakes, and which choices come before which steps.
+- The advice's words and order, which broken lines and which options it lists, and that what it calls
+  next is the first thing that's left.
 - That searches finish without giving up or stopping the program, and so that a safe procedure does
-  get its all-clear.
+  get its all-clear, and a batch its advice.
 - That explanations have no step or signature to spare.
 
 Besides examples, the tests draw small procedures with nested choices, several qualifications for a
 step and both forms of restriction. Each goes through the command as text, and its whole report and
 exit code are compared with a model that tries every history on every route. They also draw
 departments of up to 15 people, with sign-offs before and after the work, where no search may give up.
+Advice on drawn batches is compared with a model that plays every signature and every option.

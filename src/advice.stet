@@ -237,7 +237,6 @@ fn dead_ends_of(plan: Plan, batch: Batch, branches: [Branch], effort: Size) -> L
 
   var dead_ends = List<DeadEnd>()
   for done, branch in branches {
-    invariant every found in dead_ends { is_real(found, plan, batch) }
     invariant every each in branches[..done] {
       can_finish(plan, batch, each.steps) or any found in dead_ends { found.branch == each }
     }

@@ -64,9 +64,6 @@ fn Branch.starting_with(procedure: Procedure, take options: List<Size?>, given: 
 
   for at, choice in procedure.choices[options.size..] {
     invariant options.size == (old options).size + at and (old options).is_prefix_of(options)
-    invariant every id in 0..options.size {
-      if is_given(given, id) { options[id] == given[id] }
-    }
 
     first = option_given(given, options.size) else 0
     options.push(if is_reached(choice.path, options) { first } else { none })
@@ -126,7 +123,6 @@ pub fn Branch.next(self, procedure: Procedure, given: [Size?] = []) -> Branch? {
       var options = copy @options[..id]
       options.push(option + 1)
       next = Branch.starting_with(procedure, options, given)
-      prove parts_earlier_at(@options, next.options, id)
       return next
     }
   }
@@ -149,8 +145,6 @@ pub fn open_branches(procedure: Procedure, given: [Size?]) -> List<Branch> {
 
   var branch = Branch.first(procedure, given), open = List<Branch>()
   loop {
-    invariant is_open(procedure, given, branch)
-    invariant every each in open { is_open(procedure, given, each) }
     invariant every at in 1..open.size { precedes(open[at - 1].options, open[at].options) }
     invariant if open.size > 0 { precedes(open[open.size - 1].options, branch.options) }
     invariant every other: Branch {

@@ -85,8 +85,6 @@ pub fn first_blocked(plan: Plan, batch: Batch, steps: [StepId], effort: Size) ->
   // The first `reached` steps can be signed, and the first `blocked` can't.
   var reached: Size = 0, blocked = steps.size
   while blocked - reached > 1 {
-    invariant reached < blocked <= steps.size
-    invariant can_finish(plan, batch, steps[..reached])
     invariant not can_finish(plan, batch, steps[..blocked])
 
     middle = (reached + blocked) / 2

@@ -43,6 +43,19 @@ test "the README's example" with scenarios {
   })
 }
 
+const example_batch: [u8] = embed "../examples/0417.batch"
+const example_advice: [u8] = embed "../examples/0417.advice"
+
+test "the README's example of a batch" with scenarios {
+  with_tool(() => {
+    write_file("procedure", example_procedure)
+    write_file("roster", example_roster)
+    write_file("batch", example_batch)
+    expect run_command("procedure roster --batch batch")
+      == CommandResult { exit_code: 3, stdout: example_advice.utf8_lossy() }
+  })
+}
+
 test "a procedure with people to spare is all clear" with scenarios {
   with_tool(() => {
     expect check(weighing, three_operators) == printed(0, """

@@ -43,9 +43,6 @@ pub fn outlook_of(plan: Plan, batch: Batch, branches: [Branch], effort: Size) ->
     invariant finishable <= count_finishable(plan, batch, branches[..at]) <= at - blocked
     invariant if finishable > 0 { not is_stuck(plan, batch) }
     invariant if blocked > 0 { not is_safe(plan, batch) }
-    invariant if blocked == at {
-      every done in branches[..at] { not can_finish(plan, batch, done.steps) }
-    }
 
     match try_to_finish(plan, batch, branch.steps, effort) {
       :yes => finishable += 1

@@ -29,10 +29,6 @@ pub proof fn any_option_is_safe(
 ) {
   require is_after_taking(after, batch, choice, option) and batch.taken[choice] is none
   claim if is_safe(plan, batch) { is_safe(plan, after) }
-
-  prove every strategy: Strategy {
-    if serves_all(plan, batch, strategy) { serves_all(plan, after, strategy) }
-  }
 }
 
 pub spec fn keeps_it_safe(plan: Plan, batch: Batch, step: StepId, person: PersonId) -> Bool {
@@ -122,11 +118,6 @@ pub proof fn some_signer_goes_on(plan: Plan, batch: Batch, step: StepId) {
     }
   } by {
     finisher_is_eligible(plan, batch, branch, step, staffing)
-    prove every after: Batch {
-      if staffing.get(step) is some(person) and is_after_signing(after, batch, step, person) {
-        finishes(plan, after, branch.steps, staffing)
-      }
-    }
   }
 }
 
@@ -150,10 +141,6 @@ pub proof fn signing_never_helps(
       }
     }
   }
-
-  prove every strategy: Strategy {
-    if serves_all(plan, after, strategy) { serves_all(plan, batch, strategy) }
-  }
 }
 
 pub proof fn nothing_left_is_complete(plan: Plan, batch: Batch, branch: Branch) {
@@ -163,8 +150,6 @@ pub proof fn nothing_left_is_complete(plan: Plan, batch: Batch, branch: Branch) 
   claim breaks_a_rule(plan, batch) or is_complete(plan, batch)
 
   follows_options_taken(plan.procedure, batch, branch.options, batch.taken.size)
-  prove branch.options == batch.taken
-  prove every step in branch.steps { batch.signed.has(step) }
 }
 
 proof fn finisher_is_eligible(

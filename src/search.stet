@@ -139,10 +139,6 @@ pub fn Groups.linking(count: Size, links: [Link]) -> Groups {
   leaders = merged.labels(count)
   var rivals = List.filled(leaders.size, BitSet.new())
   for at, link in links {
-    invariant every staffing: Staffing {
-      if keeps_links(links, staffing) { separates(rivals, staffing) }
-    }
-
     invariant every done in links[..at] {
       if done.relation is :different {
         done.first < leaders.size

@@ -1,0 +1,3 @@
+# Batch 0417
+signed weigh: Ben
+away Elif
