@@ -4,7 +4,7 @@ import ./branches { is_reached }
 import ./input { InputError, Line, Name, key_of }
 import ./procedure { Procedure, StepId }
 import ./roster { PersonId, letters_of }
-import ./routes { is_properly_given, leads_to }
+import ./routes { is_properly_given }
 import ./staffing { Plan }
 
 // Which choice a "took" line means depends on the other options, so it's looked up at the end.

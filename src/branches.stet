@@ -2,7 +2,7 @@
 import ./procedure { Decision, Procedure, StepId }
 import ./routes {
   agrees_with, are_steps_of, comes_last, have_same_steps, is_given, is_properly_given,
-  decides_properly, is_route, leads_to, parts_earlier_at, precedes, takes_last_options,
+  decides_properly, is_route, leads_to, precedes, takes_last_options,
 }
 
 // `options` has the option that's taken at each choice, or none if the choice isn't reached.

@@ -7,7 +7,7 @@ import ./batch { Batch }
 import ./branches { Branch, are_open_branches }
 import ./finishing { Answer }
 import ./procedure { StepId }
-import ./prospects { is_safe, serves_all }
+import ./prospects { is_safe }
 import ./solver { Budget }
 import ./staffing { Plan, Staffing }
 import ./strategy { Strategy, Turn, serves_each, staff_together, works_on }

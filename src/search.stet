@@ -86,6 +86,7 @@ pub fn Groups.of(plan: Plan, question: Question) -> Groups {
 
   present = BitSet.of(question.steps)
   var links = List<Link>()
+  links.reserve(plan.procedure.restrictions.size)
   for at, rule in plan.procedure.restrictions {
     invariant every link in links { present.has(link.first) and present.has(link.second) }
     invariant every staffing: Staffing {

@@ -3,7 +3,7 @@ import ./batch { Batch }
 import ./branches { Branch }
 import ./finishing { is_finished_by, left_to_sign }
 import ./procedure { Procedure, StepId }
-import ./prospects { assignee, carries_out, serves, turn_of }
+import ./prospects { assignee, serves, turn_of }
 import ./puzzle { Puzzle, solves }
 import ./roster { PersonId }
 import ./search { Link }
