@@ -1,5 +1,11 @@
 # Notes
 
+## Open question
+- Should `--only` say "All clear." and exit with 0 when the branches shown are clear, but another
+  isn't? Its ticket has the last line and the exit code follow from the summary, which would say yes.
+  Rule 6 says no, and the ticket doesn't name that rule, so it's kept: such a report says that it isn't
+  an all-clear, and exits with 4. To answer yes, rule 6 has to be cut down to the branches shown.
+
 ## Rules that must always hold
 1. An example assignment gives every step of its branch to a qualified person, and keeps every
    same-person and different-person restriction on that branch.
@@ -10,7 +16,7 @@
    after them.
 6. An all-clear can be trusted: every branch can be staffed without any one person, and with everyone
    present, no run of permitted signatures leaves a batch stuck. A search that gives up is reported
-   as undecided, and never as safe or impossible.
+   as undecided, and never as safe or impossible. This covers the branches that `--only` leaves out.
 7. A line is read whole, skipped whole as a comment, or refused. No part of a rule or of a person's
    qualifications is ever dropped.
 8. No branch of a report names the same choice twice, and no procedure is refused for a name that
@@ -20,6 +26,8 @@
 10. A batch is called stuck only if it can't be finished, and risky only if it's neither safe nor
     stuck.
 11. A batch whose signatures break a rule is never called safe or complete.
+12. With `--only`, every branch that takes the options asked for is shown, and no other.
+13. A branch that's shown reads exactly as it does in the full report, with the same number.
 
 ## Other rules
 - Steps are signed in the order they're listed.
@@ -60,3 +68,5 @@
   risky. Counts are written as in the report's summary, such as `4,096`.
 - An open branch gets a line that says `undecided` if it isn't known whether it can be finished, or at
   which step it stops.
+- `--only` may repeat an option. Two options of one choice are refused, since no branch takes both.
+- Where exclusive choices share a name, `--only` accepts an option that any one of them has.
