@@ -1,4 +1,4 @@
-// enough-to-sign PROCEDURE ROSTER [--batch FILE]
+// enough-to-sign PROCEDURE ROSTER [--only "CHOICE: OPTION"]... [--batch FILE]
 //
 // Reads the two files, and prints a report on each branch as soon as it has been checked. Given a
 // batch, it prints advice on that batch instead.
@@ -16,6 +16,7 @@ import ./report
 import ./roster
 import ./routes { is_route, names_no_choice_twice, precedes }
 import ./safety { is_all_clear, is_safe_route }
+import ./selection { NamedOption, is_selected }
 import ./staffing { Plan, Question, is_possible }
 import ./summary { Status, Summary, says_all_clear }
 import ./verdict
@@ -25,14 +26,21 @@ import ./wording { Conclusion, conclusion_of }
 data Options {
   procedure: cli.File,      // the steps, choices and restrictions
   roster: cli.File,         // the people and their qualifications
+  only: List<Text>,         // report just the branches that take this option, and any others given
   batch: cli.File?,         // advise on a batch that's under way, in place of the report
   effort: Effort = 10_000,  // give up on a search after N guesses
 }
+  where only.is_empty() or batch is none,
+    "--only can't go with --batch: use \"took\" in the batch file"
 
 type Effort = Int where 0 <= it <= 1 << 56
 
 Options is cli.Cli {
-  procedure as "PROCEDURE", roster as "ROSTER", batch as "--batch FILE", effort as "--effort N"
+  procedure as "PROCEDURE",
+  roster as "ROSTER",
+  only as "--only CHOICE:OPTION",
+  batch as "--batch FILE",
+  effort as "--effort N"
 }
 
 data BadFile { message: Text }
@@ -50,7 +58,21 @@ spec fn has_impossible_branch(plan: Plan) -> Bool {
   }
 }
 
-fn print_report(plan: Plan, effort: Size) -> Status {
+fn are_hidden_branches_clear(plan: Plan, only: [NamedOption], effort: Size) -> Bool {
+  if only.is_empty() { return true }
+
+  var hidden = Summary.new(), branch = Branch.first(plan.procedure)
+  loop {
+    if not is_selected(plan.procedure, only, branch) {
+      hidden.add(verdict.judge(plan, branch.steps, effort))
+      if hidden.status() is not :clear { return false }
+    }
+
+    branch = branch.next(plan.procedure) else return true
+  }
+}
+
+fn print_report(plan: Plan, only: [NamedOption], effort: Size) -> Status {
   claim if succeeds and result is :clear { is_all_clear(plan) }
   claim if succeeds and result is :impossible { has_impossible_branch(plan) }
 
@@ -61,7 +83,7 @@ fn print_report(plan: Plan, effort: Size) -> Status {
 
   claim if succeeds { io.write_stdout never failed }
 
-  var summary = Summary.new(), branch = Branch.first(plan.procedure)
+  var summary = Summary.new(), branch = Branch.first(plan.procedure), number = 1
   loop {
     invariant if summary.status() is :impossible { has_impossible_branch(plan) }
     invariant if summary.status() is :clear {
@@ -72,10 +94,19 @@ fn print_report(plan: Plan, effort: Size) -> Status {
       }
     }
 
-    found = verdict.judge(plan, branch.steps, effort)
-    summary.add(found)
-    io.write_stdout(report.describe(plan, summary.branch_count(), branch, found) + "\n")
+    if is_selected(plan.procedure, only, branch) {
+      found = verdict.judge(plan, branch.steps, effort)
+      summary.add(found)
+      io.write_stdout(report.describe(plan, number, branch, found) + "\n")
+    }
+
     branch = branch.next(plan.procedure) else break
+    number += 1
+  }
+
+  // An all-clear is about the whole procedure, however little of it was shown.
+  if summary.status() is :clear and not are_hidden_branches_clear(plan, only, effort) {
+    summary.withhold_all_clear()
   }
 
   io.write_stdout(summary.describe(plan))
@@ -146,12 +177,14 @@ fn main() -> u8 {
   // Without a batch, exit code 0 is an all-clear, unless the command line only asked for help.
   claim if result == 0 and not names_a_batch() {
     (any cli.read<Options>(_, _, _, _, _) failed e { e.reason is :help })
-      or any print_report(plan, _) returned :clear { was_asked_about(plan) and is_all_clear(plan) }
+      or any print_report(plan, _, _) returned :clear {
+        was_asked_about(plan) and is_all_clear(plan)
+      }
   }
 
   // Without a batch, exit code 1 means that some branch can't be staffed.
   claim if result == 1 and not names_a_batch() {
-    any print_report(plan, _) returned :impossible {
+    any print_report(plan, _, _) returned :impossible {
       was_asked_about(plan) and has_impossible_branch(plan)
     }
   }
@@ -198,7 +231,11 @@ fn main() -> u8 {
     return conclusion.exit_code
   }
 
-  status = print_report(plan, options.effort) catch e {
+  only = selection.parse(options.only, plan.procedure) catch e {
+    return report_error("--only: {e.message}")
+  }
+
+  status = print_report(plan, only, options.effort) catch e {
     return report_error("the report is incomplete: {e}")
   }
 

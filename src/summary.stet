@@ -13,6 +13,7 @@ pub type Summary {
   with_combinations: Int = 0,
   has_risks: Bool = false,
   has_open_questions: Bool = false,
+  is_all_clear_withheld: Bool = false,
   branches_needing: Map<PersonId, Int> = Map(),
   risky_signers: Map<StepId, BitSet> = Map(),
 }
@@ -22,6 +23,7 @@ pub table Status | exit_code: u8 | conclusion: Str {
   impossible     | 1             | "This roster can't staff the procedure."
   at_risk        | 3             | "A batch could get stuck."
   undecided      | 4             | "No problem was found, but that isn't an all-clear."
+  partly_clear   | 4             | "No problem is shown, but that isn't an all-clear. Run without --only to see why."
 }
 
 // The status of a procedure that had only this branch.
@@ -39,6 +41,7 @@ pub spec fn worse_of(a: Status, b: Status) -> Status {
     (:impossible, _) | (_, :impossible) => :impossible
     (:at_risk, _) | (_, :at_risk) => :at_risk
     (:undecided, _) | (_, :undecided) => :undecided
+    (:partly_clear, _) | (_, :partly_clear) => :partly_clear
     (:clear, :clear) => :clear
   }
 }
@@ -76,12 +79,20 @@ fn Summary.add_staffed(edit self, found: Staffed) {
   }
 }
 
-pub fn Summary.branch_count(self) -> Int { @staffed + @impossible + @undecided }
+// For when a branch that isn't counted here isn't clear.
+pub fn Summary.withhold_all_clear(edit self) {
+  claim @status() == worse_of((old self).status(), :partly_clear)
+
+  @is_all_clear_withheld = true
+}
+
+fn Summary.branch_count(self) -> Int { @staffed + @impossible + @undecided }
 
 pub fn Summary.status(self) -> Status {
   if @impossible > 0 { return :impossible }
   if @has_risks { return :at_risk }
-  if @has_open_questions { :undecided } else { :clear }
+  if @has_open_questions { return :undecided }
+  if @is_all_clear_withheld { :partly_clear } else { :clear }
 }
 
 fn branches(count: Int) -> Text { count.with_noun("branch", "branches") }
