@@ -12,6 +12,9 @@ const singles = "Early signatures that would leave a batch stuck:"
 const combinations = "Combinations that would leave a batch stuck, for example:"
 const conflict = "No assignment can satisfy:"
 
+pub const no_all_clear =
+  "No problem is shown, but that isn't an all-clear. Run without --only to see why."
+
 pub fn check_report(drawn: Department, printed: Str) {
   paragraphs = printed.split_text("\n\n").map(paragraph => "{paragraph.trim_end()}\n")
   expect paragraphs.size == drawn.routes.size + 1
@@ -23,6 +26,23 @@ pub fn check_report(drawn: Department, printed: Str) {
 
   with_combinations = paragraphs.count(paragraph => paragraph.contains(combinations))
   expect paragraphs[drawn.routes.size] == summary(drawn, with_combinations)
+}
+
+// What's left of the full report when --only names these decisions, and its exit code.
+pub fn cut_down(drawn: Department, full: Str, decisions: [Text]) -> (Int, Text) {
+  shown = numbers_below(drawn.routes.size)
+    .filter(at => decisions.all(decision => drawn.routes[at].decisions.has(decision)))
+  if shown.is_empty() { return (2, "") }
+
+  part = Department { ..drawn, routes: shown.map(at => drawn.routes[at]) }
+  paragraphs = full.split_text("\n\n").list()
+  kept = shown.map(at => "{paragraphs[at]}\n\n")
+  text = kept.join("") + summary(part, kept.count(paragraph => paragraph.contains(combinations)))
+  if part.exit_code() == 0 and drawn.exit_code() != 0 {
+    return (4, text.replace("All clear.", no_all_clear))
+  }
+
+  (part.exit_code(), text)
 }
 
 fn branch(drawn: Department, route: Route, printed: Str) -> Text {

@@ -2,7 +2,7 @@
 import random
 import server/scenarios { CommandResult, run_command, start_command, write_file }
 import ./department { Department }
-import ./expected { check_report }
+import ./expected { check_report, cut_down, no_all_clear }
 import ./played { DrawnBatch, Printed }
 
 fn with_tool(scene: fn()) { scenarios.run(main, autostart: false, scene) }
@@ -627,9 +627,6 @@ const bottle_report = """
   Summary: 1 of 1 branch can be staffed
   """
 
-const no_all_clear =
-  "No problem is shown, but that isn't an all-clear. Run without --only to see why."
-
 test "part of a procedure that's all clear is all clear" with scenarios {
   with_tool(() => {
     expect check_only(packing("operator"), three_operators, ["packing: bottle"])
@@ -683,6 +680,29 @@ test "--only is refused with --batch" with scenarios {
 test "the help describes --only" with scenarios {
   with_tool(() => {
     expect run_command("--help").stdout.contains("--only CHOICE:OPTION")
+  })
+}
+
+test "a drawn report that's cut down has just the branches asked for, as they were" with scenarios {
+  set_time_limit(120s)
+  with_tool(() => {
+    var outcomes = Map<Int, Int>()
+    for seed in 0..2000 {
+      drawn = Department.random(seed)
+      if drawn.routes.size == 1 { continue }
+
+      var rng = random.new(seed + 1)
+      made = drawn.routes.flat_map(route => route.decisions)
+      decisions = List.filled_by(rng.between(1, 3), _ => made[rng.below(made.size)])
+      values = decisions.map(decision => decision.replace(" = ", ": "))
+      ended = check_only(drawn.procedure(), drawn.roster(), values)
+      expect (ended.exit_code, ended.stdout)
+        == cut_down(drawn, check_drawn(drawn).stdout, decisions)
+      expect ended.stderr.contains("--only: no branch takes") == (ended.exit_code == 2)
+      outcomes.increment(ended.exit_code)
+    }
+
+    expect outcomes.size == 5 and outcomes.all((_, count) => count >= 50)
   })
 }
 
