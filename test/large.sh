@@ -3,17 +3,18 @@
 # leave a search undecided.
 set -eu
 
-# check EXIT_CODE TEXT runs the program on the files procedure and roster.
+# check EXIT_CODE TEXT [ARGUMENT...] runs the program on the files procedure and roster.
 check() {
-  code=0
-  "$PROGRAM" procedure roster > out || code=$?
-  [ "$code" = "$1" ] || { echo "expected exit code $1, but got $code"; exit 1; }
-  grep -qF -- "$2" out || { echo "expected '$2' in: $(tail out)"; exit 1; }
+  expected_code=$1 text=$2 code=0
+  shift 2
+  "$PROGRAM" procedure roster "$@" > out || code=$?
+  [ "$code" = "$expected_code" ] || { echo "expected exit code $expected_code, but got $code"; exit 1; }
+  grep -qF -- "$text" out || { echo "expected '$text' in: $(tail out)"; exit 1; }
   if grep 'gave up' out; then exit 1; fi
 }
 
 expect_count() {
-  count=$(grep -cF -- "$2" out)
+  count=$(grep -cF -- "$2" out || true)
   [ "$count" = "$1" ] || { echo "expected $1 lines with '$2', but got $count"; exit 1; }
 }
 
@@ -47,6 +48,9 @@ done > procedure
 seq -f 'p%g: operator' 50 > roster
 check 0 'Summary: 4,096 of 4,096 branches can be staffed'
 expect_count 4096 'Branch '
+check 0 'Summary: 1,024 of 1,024 branches' --only 'deviation 12: yes' --only 'deviation 1: yes'
+expect_count 1024 'Branch '
+expect_count 1 'Branch 4096 '
 
 # A thousand products each have a choice of the same name.
 {
@@ -55,3 +59,14 @@ expect_count 4096 'Branch '
   echo end
 } > procedure
 check 0 'Summary: 2,000 of 2,000 branches can be staffed'
+check 0 'Branch 2000 (product = 1000, result = fails)' --only 'result: fails'
+expect_count 1000 'result = fails'
+expect_count 0 'result = passes'
+
+# Twenty choices in a row make a million branches, of which only the last is asked for.
+{
+  echo 'step release: QP'
+  printf 'choice d%s\noption no\noption yes\nend\n' $(seq 20)
+} > procedure
+check 1 'Branch 1048576 ' $(seq -f '--only=d%g:yes' 20)
+expect_count 1 'Branch '
