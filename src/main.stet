@@ -16,7 +16,7 @@ import ./report
 import ./roster
 import ./routes { is_route, names_no_choice_twice, precedes }
 import ./safety { is_all_clear, is_safe_route }
-import ./selection { NamedOption, is_selected }
+import ./selection { NamedOption, is_selected, takes_all }
 import ./staffing { Plan, Question, is_possible }
 import ./summary { Status, Summary, says_all_clear }
 import ./verdict
@@ -59,10 +59,27 @@ spec fn has_impossible_branch(plan: Plan) -> Bool {
 }
 
 fn are_hidden_branches_clear(plan: Plan, only: [NamedOption], effort: Size) -> Bool {
+  claim if result {
+    every route: List<Size?> {
+      if is_route(plan.procedure, route) and not takes_all(plan.procedure, route, only) {
+        is_safe_route(plan, route)
+      }
+    }
+  }
+
   if only.is_empty() { return true }
 
   var hidden = Summary.new(), branch = Branch.first(plan.procedure)
   loop {
+    invariant hidden.status() is :clear
+    invariant every route: List<Size?> {
+      if is_route(plan.procedure, route)
+          and precedes(route, branch.options)
+          and not takes_all(plan.procedure, route, only) {
+        is_safe_route(plan, route)
+      }
+    }
+
     if not is_selected(plan.procedure, only, branch) {
       hidden.add(verdict.judge(plan, branch.steps, effort))
       if hidden.status() is not :clear { return false }
@@ -88,7 +105,9 @@ fn print_report(plan: Plan, only: [NamedOption], effort: Size) -> Status {
     invariant if summary.status() is :impossible { has_impossible_branch(plan) }
     invariant if summary.status() is :clear {
       every route: List<Size?> {
-        if is_route(plan.procedure, route) and precedes(route, branch.options) {
+        if is_route(plan.procedure, route)
+            and precedes(route, branch.options)
+            and takes_all(plan.procedure, route, only) {
           is_safe_route(plan, route)
         }
       }

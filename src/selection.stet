@@ -1,6 +1,6 @@
 // Which branches the report shows: those that take all of the options that --only names.
 import unicode
-import ./branches { Branch }
+import ./branches { Branch, is_branch }
 import ./input { Name, key_of }
 import ./procedure { Procedure }
 
@@ -9,11 +9,29 @@ pub data NamedOption { choice: Name, option: Name }
 
 pub data SelectionError { message: Text }
 
+// The route reaches a choice of that name, and takes an option of that name there.
+pub spec fn takes(procedure: Procedure, route: [Size?], wanted: NamedOption) -> Bool {
+  any id in 0..min(route.size, procedure.choices.size) {
+    procedure.choices[id].name.key == wanted.choice.key
+      and route[id] is some(option)
+      and option < procedure.choices[id].options.size
+      and procedure.choices[id].options[option].key == wanted.option.key
+  }
+}
+
+pub spec fn takes_all(procedure: Procedure, route: [Size?], only: [NamedOption]) -> Bool {
+  every wanted in only { takes(procedure, route, wanted) }
+}
+
 pub fn is_selected(procedure: Procedure, only: [NamedOption], branch: Branch) -> Bool {
+  claim result == takes_all(procedure, branch.options, only)
+
   only.all(wanted => wanted.is_taken(procedure, branch))
 }
 
 fn NamedOption.is_taken(self, procedure: Procedure, branch: Branch) -> Bool {
+  claim result == takes(procedure, branch.options, self)
+
   for id, choice in procedure.choices {
     if branch.options[id] is some(option)
         and choice.name.key == @choice.key
@@ -27,6 +45,13 @@ fn NamedOption.is_taken(self, procedure: Procedure, branch: Branch) -> Bool {
 
 // Reads the values of --only, and refuses them unless they leave a branch to show.
 pub fn parse(values: [Text], procedure: Procedure) -> List<NamedOption> {
+  claim if succeeds { result.size == values.size }
+  claim if succeeds {
+    any branch: Branch {
+      is_branch(procedure, branch) and takes_all(procedure, branch.options, result)
+    }
+  }
+
   only = values.map(value => find_option(value, procedure))
   var branch = Branch.first(procedure)
   while not is_selected(procedure, only, branch) {
