@@ -14,7 +14,9 @@ import ./parser
 import ./prospects { breaks_a_rule, is_complete, is_risky, is_safe, is_stuck }
 import ./report
 import ./roster
-import ./routes { is_route, names_no_choice_twice, precedes }
+import ./routes {
+  RouteList, are_routes_before, has_number, is_route, names_no_choice_twice, precedes,
+}
 import ./safety { is_all_clear, is_safe_route }
 import ./selection { NamedOption, is_selected, takes_all }
 import ./staffing { Plan, Question, is_possible }
@@ -89,6 +91,13 @@ fn are_hidden_branches_clear(plan: Plan, only: [NamedOption], effort: Size) -> B
   }
 }
 
+spec fn was_shown(route: [Size?]) -> Bool {
+  any report.describe(_, _, branch, _) returned text {
+    branch.options == route
+      and any io.write_stdout(bytes) returned _ { bytes == text.bytes + ['\n'] }
+  }
+}
+
 fn print_report(plan: Plan, only: [NamedOption], effort: Size) -> Status {
   claim if succeeds and result is :clear { is_all_clear(plan) }
   claim if succeeds and result is :impossible { has_impossible_branch(plan) }
@@ -100,8 +109,35 @@ fn print_report(plan: Plan, only: [NamedOption], effort: Size) -> Status {
 
   claim if succeeds { io.write_stdout never failed }
 
+  // Every branch that takes the options asked for is shown, and no other.
+  claim if succeeds {
+    every route: List<Size?> {
+      if is_route(plan.procedure, route) and takes_all(plan.procedure, route, only) {
+        was_shown(route)
+      }
+    }
+  }
+
+  claim before report.describe(_, _, branch, _) {
+    is_branch(plan.procedure, branch) and takes_all(plan.procedure, branch.options, only)
+  }
+
+  // Neither a branch's number nor anything else that's said of it depends on `only`.
+  claim before report.describe(described, number, branch, found) {
+    identical(described, plan)
+      and has_number(plan.procedure, branch.options, number)
+      and identical(found, verdict.judge(plan, branch.steps, effort))
+  }
+
   var summary = Summary.new(), branch = Branch.first(plan.procedure), number = 1
+  spec var earlier = RouteList { routes: [] }
   loop {
+    invariant are_routes_before(plan.procedure, branch.options, earlier.routes)
+    invariant number == earlier.routes.size + 1
+    invariant every route in earlier.routes {
+      if takes_all(plan.procedure, route, only) { was_shown(route) }
+    }
+
     invariant if summary.status() is :impossible { has_impossible_branch(plan) }
     invariant if summary.status() is :clear {
       every route: List<Size?> {
@@ -119,6 +155,7 @@ fn print_report(plan: Plan, only: [NamedOption], effort: Size) -> Status {
       io.write_stdout(report.describe(plan, number, branch, found) + "\n")
     }
 
+    spec earlier = RouteList { routes: earlier.routes + [branch.options] }
     branch = branch.next(plan.procedure) else break
     number += 1
   }
@@ -219,6 +256,13 @@ fn main() -> u8 {
   // No branch of a report names the same choice twice.
   claim before report.describe(plan, _, branch, _) {
     names_no_choice_twice(plan.procedure, branch.options)
+  }
+
+  // The report is cut down by the options that the command line names.
+  claim before print_report(plan, only, _) {
+    any cli.read<Options>(_, _, _, _, _) returned options {
+      selection.parse(options.only, plan.procedure) returns parsed and only == parsed
+    }
   }
 
   // The exit code agrees with the report's last line, and a report that was cut short isn't clear.

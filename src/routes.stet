@@ -90,6 +90,31 @@ pub spec fn parts_earlier_at(a: [Size?], b: [Size?], id: Int) -> Bool {
     and mine < theirs
 }
 
+// There may be more routes than an ordinary List can hold.
+pub spec data RouteList { routes: List<List<Size?>> }
+
+// The list has each route that precedes this one, once, and nothing else.
+pub spec fn are_routes_before(
+  procedure: Procedure,
+  route: [Size?],
+  earlier: [List<Size?>],
+) -> Bool {
+  (every other in earlier { is_route(procedure, other) and precedes(other, route) })
+    and (every other: List<Size?> {
+      if is_route(procedure, other) and precedes(other, route) { earlier.has(other) }
+    })
+    and every at in 0..earlier.size {
+      every before in 0..at { earlier[before] != earlier[at] }
+    }
+}
+
+// The number is the route's place among all of the procedure's routes, counting from 1.
+pub spec fn has_number(procedure: Procedure, route: [Size?], number: Int) -> Bool {
+  any earlier: RouteList {
+    are_routes_before(procedure, route, earlier.routes) and number == earlier.routes.size + 1
+  }
+}
+
 // From choice `start` on, the route takes the last option wherever it's free to take one.
 pub spec fn takes_last_options(
   procedure: Procedure,
