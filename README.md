@@ -97,11 +97,43 @@ A roster has one line for each person, `NAME: QUALIFICATION, ...`. A procedure h
 | `choice NAME`, `option NAME`, `end` | A batch takes exactly one of a choice's options. An option may be empty, or hold more choices. |
 
 A branch is one route through the choices, and a restriction holds between those of its steps that
-are on the branch. Every branch is checked and printed, so each further choice in a row at least
-doubles the time and the report.
+are on the branch. The full report checks and prints every branch, so each further choice in a row
+at least doubles its time and its length.
 
 Two choices may share a name only if they're under different options of one choice, at any depth.
 Otherwise they can be on one branch, and the procedure is refused: rename one, or merge them.
+
+## One option at a time
+`--only "CHOICE: OPTION"` cuts the report down to the branches that take that option:
+
+    tmp/main examples/tablets.procedure examples/day-shift.roster --only "assay result: fails"
+
+```
+Branch 2 (assay result = fails): IMPOSSIBLE
+  No assignment can satisfy:
+    line 5: step assay: analyst (qualified: Dev)
+    line 10: step investigate: investigator (qualified: Dev)
+    line 12: different assay: investigate, retest
+
+Summary: 0 of 1 branch can be staffed, 1 impossible
+This roster can't staff the procedure.
+```
+
+Names are matched as in the files. A branch that never reaches the choice isn't shown, and where
+choices share the name, a branch may take the option at any of them. Give `--only` several times, in
+any order, for the branches that take all of those options.
+
+Each branch reads as it does in the full report, and keeps its number. The summary counts only those
+that are shown, and the last line and the exit code follow from it, with one exception. **"All clear."
+always means the whole procedure.** So if the branches shown are clear, the others are checked too. If
+one of those isn't clear, the exit code is 4, and the last line is:
+
+```
+No problem is shown, but that isn't an all-clear. Run without --only to see why.
+```
+
+A value that isn't `CHOICE: OPTION` is refused, and so are an unknown name, and options that no branch
+takes together. So is `--only` with `--batch`, where `took` does this job.
 
 ## A batch that's under way
     tmp/main examples/tablets.procedure examples/day-shift.roster --batch examples/0417.batch
@@ -180,10 +212,10 @@ the advice is `Cy: risky (2 of 2 branches can be finished)`. If the product is a
 | Code | The report | With `--batch` |
 |-|-|-|
 | 0 | All clear. | The batch is safe, or complete. |
-| 1 | A branch is impossible. | It's stuck. |
+| 1 | A branch that's shown is impossible. | It's stuck. |
 | 2 | An argument or a file is wrong, or the output couldn't be written. | The same. |
-| 3 | No branch was found impossible, but an absence or early signatures would leave a batch stuck. | It's risky. |
-| 4 | No problem was found, but a search gave up. | It's undecided. |
+| 3 | No branch that's shown was found impossible, but an absence or early signatures would leave a batch stuck. | It's risky. |
+| 4 | No problem is shown, but a search gave up, or `--only` left out a branch that isn't clear. | It's undecided. |
 | 5 | | It breaks the procedure. |
 
 A search gives up after 10,000 guesses, or as many as `--effort N` says. The report lists what was
@@ -192,6 +224,8 @@ left undecided, and advice says `undecided` in its place. Most searches need no 
 ## Limits
 - Advice tries every open branch for every signer, and keeps those branches in memory. With 15 people
   and 40 steps, six choices of two or three options usually take well under a second.
+- `--only` still counts through every branch, to number them, at some four million a second. When the
+  branches shown are clear, it can take as long as the full report.
 - Steps are taken to be signed in the order they're listed. If some can really be signed in another
   order, that may have dead ends which aren't reported.
 - The report staffs each branch by itself. A step before a choice may go to different people on
@@ -216,7 +250,7 @@ src/prospects.stet a safe, stuck or broken batch.
 
 The other proofs say nothing of whether those lines were understood as they were meant.
 
-**Proved** of the whole command, without `--batch` (src/main.stet):
+**Proved** of the whole command, without `--batch`, and with or without `--only` (src/main.stet):
 - Apart from asking for help, exit code 0 is an all-clear. Every route through the choices can be
   staffed, and still can without any one person. With everyone present, however a batch's first steps
   were signed within the rules, somebody may sign the next.
@@ -224,6 +258,9 @@ The other proofs say nothing of whether those lines were understood as they were
   code isn't 0.
 - Exit code 1 means that some branch has no valid assignment.
 - No branch that's reported has two choices whose names were read as the same.
+- A finished report shows every branch that takes the options that were read from `--only`, and no
+  other. Each is worded from its verdict and its place among all of the branches, and neither depends
+  on `--only`. So it reads as it does in the full report.
 
 **Proved** of the whole command, with `--batch`, for the batch as it was read:
 - Exit code 0 means that it's safe or complete, 1 that no open branch can be finished, and 3 that it's
@@ -268,7 +305,9 @@ safe, once the signers that were found have been tested on that branch, or on ev
   spellings is refused.
 - Which spellings are one name, that exclusive choices may share a name, and the lines that a refusal
   points to.
-- That each verdict is printed, the report's words and summary, and its exit codes 2, 3 and 4.
+- The report's words, order and summary, and its exit codes 2, 3 and 4.
+- Reading `--only` and refusing its mistakes, and that branches which aren't shown affect nothing but
+  the all-clear.
 - Reading a batch file and refusing its mistakes, and which choices come before which steps.
 - The advice's words and order, which broken lines and which options it lists, and that what it calls
   next is the first thing that's left.
@@ -280,4 +319,5 @@ Besides examples, the tests draw small procedures with nested choices, several q
 step and both forms of restriction. Each goes through the command as text, and its whole report and
 exit code are compared with a model that tries every history on every route. They also draw
 departments of up to 15 people, with sign-offs before and after the work, where no search may give up.
+Drawn reports that are cut down by `--only` are compared with the full ones, and the model's summary.
 Advice on drawn batches is compared with a model that plays every signature and every option.
