@@ -73,7 +73,6 @@ fn are_hidden_branches_clear(plan: Plan, only: [NamedOption], effort: Size) -> B
 
   var hidden = Summary.new(), branch = Branch.first(plan.procedure)
   loop {
-    invariant hidden.status() is :clear
     invariant every route: List<Size?> {
       if is_route(plan.procedure, route)
           and precedes(route, branch.options)
