@@ -244,11 +244,12 @@ The proofs hold for any procedure, roster and effort. src/staffing.stet defines 
 a permitted signature, src/routes.stet a route, src/safety.stet an all-clear, and
 src/prospects.stet a safe, stuck or broken batch.
 
+They're about the files as the program understood them, which may not be what their writer meant. And
+they say that an answer is true, but not that there will be one: any search may give up as undecided.
+
 **Proved** of splitting any of the files into lines (src/input.stet):
 - Unless the file is refused, each line that isn't blank or a comment is passed on whole, apart from
   its spacing, and none of those has a `#`.
-
-The other proofs say nothing of whether those lines were understood as they were meant.
 
 **Proved** of the whole command, without `--batch`, and with or without `--only` (src/main.stet):
 - Apart from asking for help, exit code 0 is an all-clear. Every route through the choices can be
@@ -258,15 +259,14 @@ The other proofs say nothing of whether those lines were understood as they were
   code isn't 0.
 - Exit code 1 means that some branch has no valid assignment.
 - No branch that's reported has two choices whose names were read as the same.
-- A finished report shows every branch that takes the options that were read from `--only`, and no
-  other. Each is worded from its verdict and its place among all of the branches, and neither depends
-  on `--only`. So it reads as it does in the full report.
+- A finished report shows every branch that takes the options given to `--only`, and no other. Each
+  reads as it does in the full report, with the same number.
 
-**Proved** of the whole command, with `--batch`, for the batch as it was read:
-- Exit code 0 means that it's safe or complete, 1 that no open branch can be finished, and 3 that it's
-  neither safe nor stuck.
-- Unless the exit code is 2, it's 5 just when a signature breaks a rule, and the advice ends with the
-  sentence for that code. So a batch that breaks a rule is never called safe or complete.
+**Proved** of the whole command, with `--batch`:
+- Exit code 0 means that the batch is safe or complete, 1 that no open branch can be finished, and 3
+  that it's neither safe nor stuck.
+- Exit code 5 means that a signature breaks a rule. Such a batch always gets 5, or 2 for an error, so
+  it's never passed as safe or complete. That the last line says the same is only tested.
 
 **Proved** of the advice (`advise` in src/advice.stet), before it's put into words:
 - Everyone who is present and permitted to sign the next step is listed, and nobody else. So is each
@@ -274,7 +274,7 @@ The other proofs say nothing of whether those lines were understood as they were
 - Each step that's named as a dead end is the first that its branch can't get past. An open branch
   with no dead end, not even an undecided one, can be finished.
 - A safe batch isn't stuck, stays safe whichever option is taken, and has a signer for its next step
-  who leaves it safe (src/progress.stet). That signer is called safe, unless a search gives up. So a
+  who leaves it safe (src/progress.stet). That signer is called safe, or else undecided. So a
   batch that's only signed by those who are called safe never gets stuck, if nobody else goes away.
 
 **Proved** of the branches (src/branches.stet):
@@ -285,14 +285,18 @@ The other proofs say nothing of whether those lines were understood as they were
 **Proved** of each branch's verdict (`judge` in src/verdict.stet), before it's put into words:
 - A branch is called impossible only if it has no valid assignment, and the steps that are blamed
   have none by themselves.
-- Someone is called indispensable only if the branch has no valid assignment without them. It has
-  one without anybody else, unless their absence is listed as undecided.
+
+**Proved** in the same way of each branch that's reported as "can be staffed". Absences and early
+signatures aren't tried on a branch that's impossible or undecided.
+- Someone is called indispensable only if the branch has no valid assignment without them. Everyone
+  who is indispensable is listed, as that or as undecided.
 - Each warning about early signatures is real. With them a batch can reach the step that's named
   without breaking a rule, and it can't get past it.
 - Every permitted signature that by itself keeps a batch from being finished is listed, as a warning
   or as undecided.
-- If a batch that avoids those can still get stuck at a step, then a combination that blocks that
-  step is listed, or the step is listed as undecided.
+- If a batch with no such signature can still get stuck at a step, then one combination that blocks
+  that step is listed, or the step is listed as undecided. There may be other combinations, so avoiding
+  all that's listed doesn't make a batch safe.
 
 **Checked on every call,** by a test that's itself proved: an example assignment meets all the
 qualifications and restrictions on its branch. The program would stop rather than print one that
@@ -302,7 +306,7 @@ safe, once the signers that were found have been tested on that branch, or on ev
 **Only tested:**
 - The rest of reading the files: that each step, qualification, choice and restriction is read as it
   was written, that a file with no mistake is accepted, and that someone who is listed under two
-  spellings is refused.
+  spellings with the same letters is refused.
 - Which spellings are one name, that exclusive choices may share a name, and the lines that a refusal
   points to.
 - The report's words, order and summary, and its exit codes 2, 3 and 4.
@@ -311,13 +315,13 @@ safe, once the signers that were found have been tested on that branch, or on ev
 - Reading a batch file and refusing its mistakes, and which choices come before which steps.
 - The advice's words and order, which broken lines and which options it lists, and that what it calls
   next is the first thing that's left.
-- That searches finish without giving up or stopping the program, and so that a safe procedure does
-  get its all-clear, and a batch its advice.
+- That searches never crash the program, and seldom give up. Some small, safe procedures are left
+  undecided, and REVIEWS.md has one.
 - That explanations have no step or signature to spare.
 
 Besides examples, the tests draw small procedures with nested choices, several qualifications for a
 step and both forms of restriction. Each goes through the command as text, and its whole report and
 exit code are compared with a model that tries every history on every route. They also draw
-departments of up to 15 people, with sign-offs before and after the work, where no search may give up.
+departments of up to 15 people, with some common kinds of sign-off, where no search may give up.
 Drawn reports that are cut down by `--only` are compared with the full ones, and the model's summary.
 Advice on drawn batches is compared with a model that plays every signature and every option.
