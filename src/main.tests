@@ -423,6 +423,32 @@ test "one person under two spellings can't verify their own work" with scenarios
   })
 }
 
+const witnessing = "step weigh: operator;step witness: anyone;different weigh, witness"
+
+test "a heading in a roster can't sign a step" with scenarios {
+  advice = `write "NAME: none" for someone with no qualification, and begin a heading with "#"`
+  with_tool(() => {
+    expect check(witnessing, "Day shift:;{two_operators}") == refused("roster:1: {advice}")
+    expect check(witnessing, "# Day shift:;{two_operators}").exit_code == 3
+    expect check(witnessing, "Cy: none;{two_operators}").exit_code == 0
+  })
+}
+
+test "someone who is crossed off the roster can't sign a step" with scenarios {
+  advice = `begin a person's name with a letter or a digit, and a comment with "#"`
+  with_tool(() => {
+    expect check(witnessing, "{two_operators};// Cy: operator") == refused("roster:3: {advice}")
+  })
+}
+
+test "a step can't ask for none" with scenarios {
+  needs = each("none", "NONE", "operator, None", "none, anyone")
+  with_tool(() => {
+    expect check("step weigh: operator;step witness: {needs}", "{two_operators};Cy: none")
+      == refused(`procedure:2: a step can't ask for "none": write "anyone" if anyone may sign it`)
+  })
+}
+
 test "a report that couldn't be written doesn't pass for an all-clear" with scenarios {
   with_tool(() => {
     write_inputs(weighing, three_operators)
