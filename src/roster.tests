@@ -54,6 +54,43 @@ test "an accent, an initial or a number tells two people apart" {
   expect problem_in("Zoe:\nZoë:\nZoe B.:\nZoe 1:\nZoe 2:") == "no problem"
 }
 
+const names = "Ana|de Luca|Émile|İpek|ʻIolani|Ωμέγα|Жанна|李娜|علي|अनु|007|٧ Ali"
+const invisible = "|\t|\u{a0}|\u{200b}|\u{200e} |\u{3164}"
+const marks = "//|/*|--|-|;|%|!|*|~~|(|[|<!--|>|'|\"|_|=|—|•|✗|＃|❌|\u{336}"
+
+test "a roster is its people, unless a heading or a mark has it refused" (seed: Int) {
+  var rng = random.new(seed), source = "", people = List<Person>(), mistakes = List<Int>()
+  for number in 1..=rng.between(1, 5) {
+    indent = one_of(invisible, edit rng)
+    name = "{one_of(invisible, edit rng)}{one_of(names, edit rng)} {number}"
+    match rng.below(6) {
+      0 => {
+        source.add("{name}:{one_of(invisible, edit rng)}\n")
+        mistakes.push(number)
+      }
+      1 => {
+        source.add("{indent}{one_of(marks, edit rng)}{name}: a\n")
+        mistakes.push(number)
+      }
+      2 => source.add("# {name}:{one_of("| a", edit rng)}\n")
+      3 => {
+        source.add("{name}: {one_of("none|None|NONE", edit rng)}\n")
+        people.push(Person { name: unicode.trim(name), qualifications: Set() })
+      }
+      else => {
+        source.add("{name}: {one_of("a|A|none, a", edit rng)}\n")
+        people.push(Person { name: unicode.trim(name), qualifications: Set.of(["a"]) })
+      }
+    }
+  }
+
+  if mistakes.first() is some(number) {
+    expect problem_in(source).starts_with("{number}: ")
+  } else {
+    expect parse(source) == people
+  }
+}
+
 test "a malformed line is refused" {
   expect problem_in("Ana") == `1: expected "NAME: QUALIFICATION, ..."`
   expect problem_in(": a") == "1: a name is missing"
