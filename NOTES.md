@@ -52,6 +52,8 @@
   and `Zoë` isn't caught.
 - Lines end with LF or CR LF. Any other line break in the middle of a line, even in a comment, is
   refused, since an editor may show what follows it as a rule.
+- `none` beside a person's other qualifications adds nothing, and takes nothing away. Beside a step's,
+  it's refused.
 - A qualification that nobody holds isn't an input error. It makes its step's branches impossible.
 - A restriction between exclusive steps is accepted, and has no effect.
 - A restriction that's written inside an option is refused if it relates two steps that are both

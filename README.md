@@ -85,11 +85,16 @@ A comment is a whole line that begins with `#`. It may be indented, and may hold
 other line with a `#` is refused, so write `line B` for `line # B`. So is a line that begins with `#`
 and a digit, such as `#12: operator`.
 
-A roster has one line for each person, `NAME: QUALIFICATION, ...`. A procedure has these lines:
+A roster has one line for each person, `NAME: QUALIFICATION, ...`, or `NAME: none` for someone with no
+qualification. A line with nothing after its colon is refused, and so is a person's name whose first
+visible character isn't a letter or a digit, in any alphabet. To write a heading, or to cross someone
+off, begin the line with `#`.
+
+A procedure has these lines:
 
 | Line | Meaning |
 |-|-|
-| `step NAME: QUALIFICATION, ...` | One signature, by someone with **all** of these qualifications. Write `anyone` if it needs none. Steps are signed in the order they're listed. |
+| `step NAME: QUALIFICATION, ...` | One signature, by someone with **all** of these qualifications. Write `anyone` if anyone may sign it, since `none` is refused. Steps are signed in the order they're listed. |
 | `same A, B, ...` | One person signs all of these steps. |
 | `different A, B, ...` | No two of these steps have the same signer. |
 | `different A: B, C, ...` | A's signer signs none of the others, which may share one. |
@@ -236,6 +241,7 @@ left undecided, and advice says `undecided` in its place. Most searches need no 
   after an all-clear, a batch can still get stuck if one person signs early while another is away, or
   if someone leaves part way through. `--batch` covers those, for one batch.
 - `same A: B, C` doesn't tie B to C on a branch without A. For that, write `same A, B, C`.
+- A roster line such as `Shift: day` is still a person, who can sign any step that's open to `anyone`.
 - Names that differ by an accent or by alphabet are two people. Someone who is listed as both `Zoe`
   and `Zoë` isn't caught, and could be given their own work to verify.
 

@@ -15,7 +15,7 @@ const products =
   "step weigh: anyone;choice c;option 1;step a: x;option 2;step b: y;end;same weigh: a, b"
 
 test "a batch is as good as its best signer, and safe only if every option is" {
-  people = "Ana: x;Ben: x, y;Cy:"
+  people = "Ana: x;Ben: x, y;Cy: none"
   start = guidance(products, people, "")
   expect start.outlooks() == [risky(1, 2), :safe, :stuck] and start.standing == :safe
 

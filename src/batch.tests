@@ -1,7 +1,7 @@
 import ./samples { batch_of, plan_of }
 
 const steps = "different a, b, c;step a: x;step b: x;step c: x;step d: y;same a, d"
-const people = "Ana: x, y;Ben: x, y;Cy: x;Di:"
+const people = "Ana: x, y;Ben: x, y;Cy: x;Di: none"
 
 fn broken(source: Str) -> List<Int> {
   plan = plan_of(steps, people)

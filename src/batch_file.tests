@@ -5,7 +5,7 @@ const sterile = "option sterile;choice result;option passes;option fails;step re
 const oral = "option oral;choice result;option fails;option cracks;step rework: anyone;end"
 const products = "step weigh: anyone;choice product;{sterile};{oral};end;step release: anyone"
 
-fn sample() -> Plan { plan_of(products, "Ana:;De Luca:;Yılmaz:") }
+fn sample() -> Plan { plan_of(products, "Ana: none;De Luca: none;Yılmaz: none") }
 
 fn read(source: Str) -> Batch { batch_of(sample(), source) }
 

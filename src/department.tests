@@ -166,7 +166,8 @@ pub fn Department.procedure(self) -> Text {
 pub fn Department.roster(self) -> Text {
   var text = "# The day shift\n\n"
   for person, held in @people {
-    text.add("p{person}: {held.map(each => qualifications[each]).join(", ")}\n")
+    names = held.map(each => qualifications[each])
+    text.add("p{person}: {if held.is_empty() { "none" } else { names.join(", ") }}\n")
   }
 
   text

@@ -182,7 +182,7 @@ test "a signer who suits only one option is warned about on the other" with scen
 test "signatures that are only harmful together are reported" with scenarios {
   procedure = "step a: anyone;step b: anyone;step release: QP;different release: a, b"
   with_tool(() => {
-    expect check(procedure, "Ana:;Ben: QP;Cy: QP") == printed(3, """
+    expect check(procedure, "Ana: none;Ben: QP;Cy: QP") == printed(3, """
       Branch 1: can be staffed
         For example:
           a        Ana
@@ -196,7 +196,7 @@ test "signatures that are only harmful together are reported" with scenarios {
       A batch could get stuck.
       """)
 
-    hurried = check(procedure, "Ana:;Ben: QP;Cy: QP", "--effort 0")
+    hurried = check(procedure, "Ana: none;Ben: QP;Cy: QP", "--effort 0")
     expect hurried.stdout.contains(`The search for signatures that block "release" gave up.`)
     expect hurried.exit_code == 4
   })
@@ -206,7 +206,7 @@ test "a dead end at one step doesn't hide one at another" with scenarios {
   steps = "step a: anyone;step b: anyone;step c: anyone;step review: QP;step release: QP"
   procedure = "{steps};different review: a, b;different release: a, b, c"
   with_tool(() => {
-    ended = check(procedure, "Ana:;Ben: QP;Cy: QP")
+    ended = check(procedure, "Ana: none;Ben: QP;Cy: QP")
     expect ended.stdout.lines().filter(line => line.contains("nobody is left")) == [
       `    If Ben signs "a" and Cy signs "b", nobody is left for "review".`,
       `    If Ben signs "a" and Cy signs "c", nobody is left for "release".`,
@@ -219,7 +219,7 @@ test "signatures that leave a step only a risky signer are reported" with scenar
   with_tool(() => {
     expect check(
       "{steps};different review: a, b;same review, release",
-      "Ana:;Ben: QP;Cy: QP",
+      "Ana: none;Ben: QP;Cy: QP",
     ).stdout.contains(`If Ben signs "a" and Cy signs "b", nobody is left for "release".`)
   })
 }

@@ -37,7 +37,7 @@ pub fn World.plan(self) -> Plan {
 
   people = List.filled_by(@people, person => {
     held = @steps().filter(step => @qualified[step].has(person)).map(step => "q{step}")
-    "p{person}: {held.join(", ")}"
+    "p{person}: {if held.is_empty() { "none" } else { held.join(", ") }}"
   })
 
   plan_of((steps + ties).join(";"), people.join(";"))

@@ -1,6 +1,7 @@
 // Reads a procedure. README.md describes the format.
 import ./input { InputError, Line, Name }
 import ./procedure { Choice, Decision, Procedure, Relation, Restriction, Step, StepId }
+import ./roster { no_qualification }
 import ./routes { are_exclusive, is_route, names_no_choice_twice }
 
 // A restriction may name steps that come after it, so its names are looked up at the end.
@@ -88,6 +89,10 @@ fn Parser.add_step(edit self, line: Line, operands: Str) {
   }
 
   needs = line.names(qualifications).map(each => each.key).filter(key => key != "anyone")
+  if needs.has(no_qualification) {
+    fail line.error(`a step can't ask for "none": write "anyone" if anyone may sign it`)
+  }
+
   path = @path_to(line)
   @steps.push(Step { name: name.text, needs, path, choices_before: @choices.size, line })
 }

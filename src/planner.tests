@@ -19,7 +19,7 @@ fn far_apart() -> Text {
   "step weigh: anyone;{between.join(";")};{last};same weigh: a, b, c"
 }
 
-const specialists = "Ana: a, b;Ben: b, c;Cy: a, c;Di:"
+const specialists = "Ana: a, b;Ben: b, c;Cy: a, c;Di: none"
 
 test "an early signer has to suit every later option" {
   expect answer(far_apart(), specialists) == :no

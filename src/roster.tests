@@ -6,7 +6,7 @@ fn problem_in(source: Str) -> Text {
 }
 
 test "a roster lists people and their qualifications" {
-  expect parse("Ana Silva: Operator, line  lead\n# still in training\nBen:  ") == [
+  expect parse("Ana Silva: Operator, line  lead\n# still in training\nBen:  none") == [
     Person { name: "Ana Silva", qualifications: Set.of(["operator", "line lead"]) },
     Person { name: "Ben", qualifications: Set() },
   ]
@@ -51,11 +51,11 @@ test "two names are one person just when they have the same letters" (seed: Int)
 }
 
 test "an accent, an initial or a number tells two people apart" {
-  expect problem_in("Zoe:\nZoë:\nZoe B.:\nZoe 1:\nZoe 2:") == "no problem"
+  expect problem_in("Zoe: none\nZoë: none\nZoe B.: none\nZoe 1: none\nZoe 2: none") == "no problem"
 }
 
 const names = "Ana|de Luca|Émile|İpek|ʻIolani|Ωμέγα|Жанна|李娜|علي|अनु|007|٧ Ali"
-const invisible = "|\t|\u{a0}|\u{200b}|\u{200e} |\u{3164}"
+const invisible = "|\t|\u{a0}|\u{200b}|\u{2060} |\u{3164}"
 const marks = "//|/*|--|-|;|%|!|*|~~|(|[|<!--|>|'|\"|_|=|—|•|✗|＃|❌|\u{336}"
 
 test "a roster is its people, unless a heading or a mark has it refused" (seed: Int) {

@@ -31,5 +31,6 @@ test "a step after a choice may go to someone else on each option" {
 
 test "steps on exclusive branches never constrain each other" {
   expect together("{product};same fill, compress", specialists) is :found(_)
-  expect together("{product};different fill, compress", "Ana: aseptic, press;Ben:") is :found(_)
+  expect together("{product};different fill, compress", "Ana: aseptic, press;Ben: none")
+    is :found(_)
 }

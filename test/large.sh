@@ -23,10 +23,10 @@ expect_count() {
   seq 40 | sed 's/.*/step s&: anyone/'
   echo "different $(seq -f 's%g' -s ', ' 40)"
 } > procedure
-seq -f 'p%g:' 40 > roster
+seq -f 'p%g: none' 40 > roster
 check 3 '1 of 1 branch can be staffed'
 expect_count 40 'Without p'
-seq -f 'p%g:' 39 > roster
+seq -f 'p%g: none' 39 > roster
 check 1 'IMPOSSIBLE'
 
 # A thousand steps and 500 people, of whom eight can release a batch that they didn't work on.
