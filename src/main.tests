@@ -850,6 +850,16 @@ test "a mistake in a batch is reported with its file and line" with scenarios {
   })
 }
 
+test "a second --batch can't hide the first" with scenarios {
+  with_tool(() => {
+    write_file("other", "away Cy\n")
+    broken = "signed weigh: Ana;signed verify: Ana"
+    second = each("--batch other", "--batch=other", "--effort 9 --batch other", "--batch batch")
+    expect advice_on(weighing, three_operators, broken, second)
+      == refused("--batch was given twice (see --help)")
+  })
+}
+
 test "advice says undecided where a search gave up" with scenarios {
   triangle = "step a: a;step b: b;step c: c;different a, b, c"
   procedure = "step start: a;choice lot;option small;option large;step d: d;end;{triangle}"
