@@ -28,6 +28,7 @@
 11. A batch whose signatures break a rule is never called safe or complete.
 12. With `--only`, every branch that takes the options asked for is shown, and no other.
 13. A branch that's shown reads exactly as it does in the full report, with the same number.
+14. No batch file that's passed is ignored.
 
 ## Other rules
 - Steps are signed in the order they're listed.
@@ -70,5 +71,6 @@
   risky. Counts are written as in the report's summary, such as `4,096`.
 - An open branch gets a line that says `undecided` if it isn't known whether it can be finished, or at
   which step it stops.
+- `--effort` may be repeated, and the last one counts.
 - `--only` may repeat an option. Two options of one choice are refused, since no branch takes both.
 - Where exclusive choices share a name, `--only` accepts an option that any one of them has.

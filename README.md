@@ -174,7 +174,7 @@ come in any order:
 | `away PERSON, ...` | They sign nothing more, but their signatures stand. |
 
 An unknown name is refused. So is a step or a choice that's given twice, or that's inside an option
-which isn't given as taken.
+which isn't given as taken. A batch is one file, so a second `--batch` is refused, even of that file.
 
 If a signer lacks a qualification, or two signatures break a restriction, those lines of the
 procedure are listed and there's no advice. If nothing is left to sign or choose, the batch is

@@ -26,16 +26,18 @@ import ./wording { Conclusion, conclusion_of }
 
 // Checks that a roster can staff each branch of an approval procedure.
 data Options {
-  procedure: cli.File,      // the steps, choices and restrictions
-  roster: cli.File,         // the people and their qualifications
-  only: List<Text>,         // report just the branches that take this option, and any others given
-  batch: cli.File?,         // advise on a batch that's under way, in place of the report
-  effort: Effort = 10_000,  // give up on a search after N guesses
+  procedure: cli.File,   // the steps, choices and restrictions
+  roster: cli.File,      // the people and their qualifications
+  only: List<Text>,      // report just the branches that take this option, and any others given
+  batch: cli.File?,      // advise on a batch that's under way, in place of the report
+  effort: List<Effort>,  // give up on a search after N guesses (the last N, or 10000 by default)
 }
   where only.is_empty() or batch is none,
     "--only can't go with --batch: use \"took\" in the batch file"
 
 type Effort = Int where 0 <= it <= 1 << 56
+
+const usual_effort = 10_000
 
 Options is cli.Cli {
   procedure as "PROCEDURE",
@@ -273,7 +275,12 @@ fn main() -> u8 {
   claim print_report.calls.size + print_advice.calls.size <= 1
   claim never uses Stdout except [print_report, print_advice, cli.read, cli.report]
 
-  options = cli.read<Options>("enough-to-sign") catch e { return cli.report(e) }
+  // Only a List may be repeated. Otherwise a second --batch would silently replace the first.
+  options = cli.read<Options>("enough-to-sign", reject_repeats: true) catch e {
+    return cli.report(e)
+  }
+
+  effort = options.effort.last() else usual_effort
   plan = Plan(
     read_file(options.procedure, parser.parse),
     read_file(options.roster, roster.parse),
@@ -286,7 +293,7 @@ fn main() -> u8 {
       return report_error(e.message)
     }
 
-    conclusion = print_advice(plan, batch, options.effort) catch e {
+    conclusion = print_advice(plan, batch, effort) catch e {
       return report_error("the advice is incomplete: {e}")
     }
 
@@ -297,7 +304,7 @@ fn main() -> u8 {
     return report_error("--only: {e.message}")
   }
 
-  status = print_report(plan, only, options.effort) catch e {
+  status = print_report(plan, only, effort) catch e {
     return report_error("the report is incomplete: {e}")
   }
 

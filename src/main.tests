@@ -117,6 +117,15 @@ test "a search that gives up is neither impossible nor all clear" with scenarios
   })
 }
 
+test "the last --effort is the one that counts" with scenarios {
+  steps = "step a: operator;step b: operator;step c: operator;step d: operator"
+  procedure = "{steps};different a: b, d;different c: b, d"
+  with_tool(() => {
+    expect check(procedure, two_operators, "--effort 9 --effort 0").exit_code == 4
+    expect check(procedure, two_operators, "--effort 0 --effort 9").exit_code == 3
+  })
+}
+
 test "the people whose absence would stop work are named" with scenarios {
   with_tool(() => {
     expect check("{weighing};step release: QP", "{two_operators};Dana: QP") == printed(3, """
