@@ -963,3 +963,35 @@ test "after an all-clear, a new batch is safe whoever signs first" with scenario
     }
   })
 }
+
+const pressing = "step baskı: imalat;step kapanış: imalat, kontrol;same baskı, kapanış"
+
+test "a Turkish capital doesn't take a qualification away" with scenarios {
+  people = "Ana: imalat, kontrol;Cem: imalat, kontrol;Ben: İmalat"
+  with_tool(() => {
+    expect check(pressing, people) == printed(3, """
+      Branch 1: can be staffed
+        For example:
+          baskı    Ana
+          kapanış  Ana
+        Early signatures that would leave a batch stuck:
+          If Ben signs "baskı", nobody is left for "kapanış".
+
+      Summary: 1 of 1 branch can be staffed
+        Risky signers, on at least one branch:
+          baskı  Ben
+      A batch could get stuck.
+      """)
+
+    expect advice_on(pressing, people, "signed baskı: Ben").exit_code == 1
+  })
+}
+
+test "a Turkish name is found in capitals" with scenarios {
+  procedure = "step tartım: imalat;step witness: anyone;different TARTIM, witness"
+  people = "İpek Yılmaz: İMALAT;O'Neil: imalat;Cy: none"
+  with_tool(() => {
+    expect advice_on(procedure, people, "signed TARTIM: ipek  YILMAZ;away o'neil")
+      == printed(0, "Next: step witness\n  Cy: safe\nThe batch is safe.")
+  })
+}
