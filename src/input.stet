@@ -131,3 +131,24 @@ test "control characters are refused" {
 
 expect key_of("Zoe\u{308} \u{200b} LEE") == key_of("zoë lee")
 expect key_of("Zoe") != key_of("Zoë")
+
+test "no letter's case changes its key, by English or Turkish rules, with or without accents" {
+  for code in 0..0x20000 {
+    letter = Char.of(u32(code)) else continue
+    if not unicode.is_upper(letter) and not unicode.is_lower(letter) { continue }
+
+    for accents in ["", "\u{301}", "\u{307}", "\u{323}", "\u{328}\u{303}"] {
+      name = unicode.nfd("{letter}{accents}")
+      turkish_upper = unicode.upper(name.replace("i", "İ"))
+      turkish_lower = unicode.lower(name.replace("I\u{307}", "i").replace("I", "ı"))
+      for recased in [unicode.upper(name), unicode.lower(name), turkish_upper, turkish_lower] {
+        expect key_of(recased) == key_of("{letter}{accents}")
+      }
+    }
+  }
+}
+
+test "a dot on any other letter counts, and so does any other accent on an i" {
+  names = ["iz", "iż", "íz", "îz", "ïz", "ịz", "įz"]
+  expect Set.of(names.map(key_of)).size == names.size
+}

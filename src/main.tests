@@ -1,5 +1,6 @@
 // These tests run the real main on a simulated machine.
-import random
+import random { Rng }
+import unicode
 import server/scenarios { CommandResult, run_command, start_command, write_file }
 import ./department { Department }
 import ./expected { check_report, cut_down, no_all_clear }
@@ -993,5 +994,65 @@ test "a Turkish name is found in capitals" with scenarios {
   with_tool(() => {
     expect advice_on(procedure, people, "signed TARTIM: ipek  YILMAZ;away o'neil")
       == printed(0, "Next: step witness\n  Cy: safe\nThe batch is safe.")
+  })
+}
+
+// Gives each letter between square brackets a case, by English or Turkish rules.
+fn recased(template: Str, edit rng: Rng) -> Text {
+  var text = "", is_in_name = false
+  for c in template.chars {
+    if c is '[' | ']' {
+      is_in_name = c == '['
+    } else if is_in_name {
+      cases = if c is 'i' | 'ı' { "iİıI" } else { "{c}{unicode.upper_char(c)}" }
+      text.push_char(cases.char_list()[rng.below(cases.char_count())])
+    } else {
+      text.push_char(c)
+    }
+  }
+
+  text
+}
+
+fn in_capitals(text: Str) -> Text { unicode.upper(text).replace("İ", "I") }
+
+// These runs have a name in each place that one can be written. What they print is in capitals.
+fn recased_runs(edit rng: Rng) -> List<CommandResult> {
+  choice = "choice [işlem];option [sıvı];step [dizim]: [imalat], [ısı];option [iri];end"
+  rules = "same [tartım]: [dizim];different [dizim], [izin]"
+  procedure = "step [tartım]: [imalat];{choice};step [izin]: [anyone];{rules}"
+  people = "[ipek]: [imalat], [ısı];[ışık]: [ısı], [imalat];[ali]: [imalat];[idil]: [none]"
+  write_file(
+    "batch",
+    recased("signed [tartım]: [ali]\ntook [işlem]: [sıvı]\naway [idil]", edit rng),
+  )
+  runs: List<(Text, Text, Text)> = [
+    (procedure, people, ""),
+    (procedure, people, "--only '[işlem]: [iri]'"),
+    (procedure, people, "--batch batch"),
+    ("{procedure};step [izin]: [ısı]", people, ""),
+    ("{procedure};choice [işlem];option a;option b;end", people, ""),
+    ("{procedure};choice c;option [iri];option [iri];end", people, ""),
+    (procedure, "{people};[ışık]: [none]", ""),
+  ]
+
+  runs
+    .map(run => check(recased(run.0, edit rng), recased(run.1, edit rng), recased(run.2, edit rng)))
+    .map(ended => {
+      CommandResult {
+        ..ended,
+        stdout: in_capitals(ended.stdout),
+        stderr: in_capitals(ended.stderr),
+      }
+    })
+}
+
+test "the case of a name never changes an answer, wherever it's written" (seed: Int)
+    with scenarios {
+  with_tool(() => {
+    var rng = random.new(seed)
+    answers = recased_runs(edit rng)
+    expect answers.map(ended => ended.exit_code) == [3, 4, 1, 2, 2, 2, 2]
+    expect recased_runs(edit rng) == answers
   })
 }
