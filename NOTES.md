@@ -29,6 +29,7 @@
 12. With `--only`, every branch that takes the options asked for is shown, and no other.
 13. A branch that's shown reads exactly as it does in the full report, with the same number.
 14. No batch file that's passed is ignored.
+15. Changing only the case of a name, by English or Turkish rules, never changes a verdict.
 
 ## Other rules
 - Steps are signed in the order they're listed.

@@ -79,7 +79,7 @@ This roster can't staff the procedure.
 
 ## Writing the files
 Both are UTF-8 text. Indentation is ignored, and keywords are in lower case. A name may have spaces,
-but no comma, colon or `#`, and its case doesn't matter.
+but no comma, colon or `#`, and its case doesn't matter, by English or Turkish rules.
 
 A comment is a whole line that begins with `#`. It may be indented, and may hold another `#`. Any
 other line with a `#` is refused, so write `line B` for `line # B`. So is a line that begins with `#`
@@ -242,6 +242,7 @@ left undecided, and advice says `undecided` in its place. Most searches need no 
   if someone leaves part way through. `--batch` covers those, for one batch.
 - `same A: B, C` doesn't tie B to C on a branch without A. For that, write `same A, B, C`.
 - A roster line such as `Shift: day` is still a person, who can sign any step that's open to `anyone`.
+- `I`, `i`, `İ` and `ı` count as one letter in every name, so `kır` and `kir` are one name.
 - Names that differ by an accent or by alphabet are two people. Someone who is listed as both `Zoe`
   and `Zoë` isn't caught, and could be given their own work to verify.
 

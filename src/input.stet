@@ -73,7 +73,19 @@ pub fn key_of(name: Str) -> Text {
     if not unicode.is_default_ignorable(c) { visible.push_char(c) }
   }
 
-  unicode.name_key(unicode.words(visible).join(" "))
+  with_plain_i(unicode.name_key(unicode.words(visible).join(" ")))
+}
+
+// English pairs I with i, while Turkish pairs I with ı and İ with i, so all four are one letter.
+// Unicode folds İ to an i and a separate dot, and other accents may come between the two.
+fn with_plain_i(folded: Str) -> Text {
+  var plain = "", is_on_i = false
+  for c in unicode.nfd(folded).replace("ı", "i").chars {
+    if unicode.category(c) is not :nonspacing_mark { is_on_i = c == 'i' }
+    if not (is_on_i and c == '\u{307}') { plain.push_char(c) }
+  }
+
+  unicode.nfc(plain)
 }
 
 // Reads `part` of this line as one name.

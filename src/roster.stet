@@ -50,10 +50,7 @@ fn starts_with_letter_or_digit(text: Str) -> Bool {
 // People are told apart only by their letters and digits, so "De Luca" is "DeLuca". That would be
 // unsafe for qualifications, where "press 1.2" isn't "press 12".
 pub fn letters_of(key: Str) -> Text {
-  letters = unicode.split_where(key, is_separator).join("")
-
-  // Turkish pairs I with ı and İ with i, which Unicode's default case rules don't.
-  unicode.name_key(unicode.nfkc(letters)).replace("ı", "i").replace("i\u{307}", "i")
+  key_of(unicode.nfkc(unicode.split_where(key, is_separator).join("")))
 }
 
 // Unicode counts these two apostrophes as letters.
