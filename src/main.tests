@@ -860,6 +860,15 @@ test "a mistake in a batch is reported with its file and line" with scenarios {
   })
 }
 
+test "a signature that nobody gave can't complete a batch" with scenarios {
+  name = each("Ben?", "~~Ben~~", "N/A", "Li Na")
+  people = "{two_operators};NA: operator;Lina: operator"
+  with_tool(() => {
+    expect advice_on(weighing, people, "signed weigh: Ana;signed verify: {name}")
+      == refused("batch:2: {name} isn't on the roster")
+  })
+}
+
 test "a second --batch can't hide the first" with scenarios {
   with_tool(() => {
     write_file("other", "away Cy\n")
