@@ -1,5 +1,6 @@
 import bitset { BitSet }
-import ./samples { batch_of, plan_of }
+import random { Rng }
+import ./samples { batch_of, one_of, plan_of }
 
 const sterile = "option sterile;choice result;option passes;option fails;step refilter: anyone;end"
 const oral = "option oral;choice result;option fails;option cracks;step rework: anyone;end"
@@ -29,6 +30,32 @@ test "lines come in any order, and names are spelled as freely as elsewhere" {
 
   expect batch.signed == Map.of_pairs([(0, 0), (2, 1)])
   expect batch.taken == [1, none, 1] and batch.away.list() == [0, 2]
+}
+
+// Each row has the ways to type one thing that can come between the halves of a name.
+const gaps: List<Text> = ["|\u{200b}", " |  |\t|\u{a0}", "-", "–", "'", "’", "/", ".", ". "]
+const doubts = "_?|?_|_ (?)|~~_~~|[_]|(_)|\"_\"|_*|_.|-_|// _|_ ✗|_\u{336}"
+
+fn typed(gap: Int, edit rng: Rng) -> Text {
+  one_of("Li|li|LI|Lİ", edit rng) + one_of(gaps[gap], edit rng) + one_of("Né|NE\u{301}", edit rng)
+}
+
+test "a line counts only for the person whose name it gives" (seed: Int) {
+  var rng = random.new(seed)
+  listed = rng.below(gaps.size)
+  plan = plan_of(products, "Li: none;{typed(listed, edit rng)}: none;Né: none")
+  for gap in 0..gaps.size {
+    for form in ["_", one_of(doubts, edit rng)] {
+      name = form.replace("_", typed(gap, edit rng))
+      if gap == listed and form == "_" {
+        expect batch_of(plan, "signed weigh: {name}").signed == Map.of_pairs([(0, 1)])
+        expect batch_of(plan, "away Li, {name}").away.list() == [0, 1]
+      } else {
+        expect batch_of(plan, "signed weigh: {name}") fails InputError { line_number: 1, .. }
+        expect batch_of(plan, "away Li, {name}") fails InputError { line_number: 1, .. }
+      }
+    }
+  }
 }
 
 test "a name that choices share means the one inside the options taken" {

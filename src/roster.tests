@@ -1,4 +1,5 @@
 import random { Rng }
+import ./samples { one_of }
 
 fn problem_in(source: Str) -> Text {
   _ = parse(source) catch e { return "{e.line_number}: {e.message}" }
@@ -28,11 +29,6 @@ const letters: List<Text> = [
 ]
 
 const gaps = "| |\t|\u{a0}|\u{200b}|\u{2800}|\u{3164}|-|\u{2011}|–|.|. |'|’|´|`|\u{2bb}|\u{2bc}"
-
-fn one_of(ways: Str, edit rng: Rng) -> Text {
-  choices = ways.split('|').list()
-  choices[rng.below(choices.size)]
-}
 
 fn typed(name: [Int], edit rng: Rng) -> Text {
   name.map(letter => one_of(letters[letter], edit rng) + one_of(gaps, edit rng)).join("")

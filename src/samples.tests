@@ -1,4 +1,5 @@
-// Plans and batches for the other tests to use.
+// Plans, batches and spellings for the other tests to use.
+import random { Rng }
 import ./batch { Batch }
 import ./batch_file
 import ./parser
@@ -12,4 +13,10 @@ pub fn plan_of(procedure: Str, people: Str) -> Plan {
 
 pub fn batch_of(plan: Plan, source: Str) -> Batch {
   batch_file.parse(source.replace(";", "\n"), plan)
+}
+
+// `ways` has a bar between the choices.
+pub fn one_of(ways: Str, edit rng: Rng) -> Text {
+  choices = ways.split('|').list()
+  choices[rng.below(choices.size)]
 }
