@@ -30,6 +30,7 @@
 13. A branch that's shown reads exactly as it does in the full report, with the same number.
 14. No batch file that's passed is ignored.
 15. Changing only the case of a name, by English or Turkish rules, never changes a verdict.
+16. A signature counts only for the person whose name it gives.
 
 ## Other rules
 - Steps are signed in the order they're listed.
@@ -47,9 +48,8 @@
   already doomed. So one unsuitable person may be listed for several steps that share a signer.
 - Names that differ only in case, the width of a space, invisible characters or how an accent was
   typed are the same name. Two steps can't share a name, even in different options.
-- A person can't be listed twice, and only letters, accents and digits tell people apart. So
-  `De Luca` is `DeLuca`, `Yılmaz` is `YILMAZ`, and if `Li Na` and `Lina` are two people, one of them
-  needs an initial.
+- A roster can't list two names with the same letters, accents and digits, such as `De Luca` and
+  `DeLuca`. So if `Li Na` and `Lina` are two people, one of them needs an initial.
 - Names that differ by an accent or by alphabet are two people. So someone who is listed as both `Zoe`
   and `Zoë` isn't caught.
 - Lines end with LF or CR LF. Any other line break in the middle of a line, even in a comment, is
@@ -61,8 +61,7 @@
 - A restriction that's written inside an option is refused if it relates two steps that are both
   outside that option.
 - A procedure needs at least one step, and a choice at least two options. A roster may be empty.
-- A batch file finds a person as the roster tells people apart, by letters, accents and digits. Someone
-  may be listed as away more than once.
+- Someone may be listed as away more than once.
 - Of several mistakes in a batch file, one that's wrong by itself, such as an unknown name, is reported
   before one that only doesn't fit the other lines.
 - Only a restriction between two signed steps is broken. Signatures that no later signer could agree

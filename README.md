@@ -173,6 +173,9 @@ come in any order:
 | `took CHOICE: OPTION` | This may be given before the choice is reached. Where choices share a name, it means the one inside the options taken. |
 | `away PERSON, ...` | They sign nothing more, but their signatures stand. |
 
+A person's name is matched to the roster as a step's is to the procedure. Punctuation and the breaks
+between words count, so `Ben?` isn't `Ben`, and `DeLuca` isn't `De Luca`.
+
 An unknown name is refused. So is a step or a choice that's given twice, or that's inside an option
 which isn't given as taken. A batch is one file, so a second `--batch` is refused, even of that file.
 

@@ -3,7 +3,7 @@ import ./batch { Batch, Next, is_batch_of }
 import ./branches { is_reached }
 import ./input { InputError, Line, Name, key_of }
 import ./procedure { Procedure, StepId }
-import ./roster { PersonId, letters_of }
+import ./roster { PersonId }
 import ./routes { is_properly_given }
 import ./staffing { Plan }
 
@@ -41,7 +41,7 @@ pub fn parse(source: Str, plan: Plan) -> Batch {
 fn Reader.new(plan: Plan) -> Reader {
   var step_ids = Map<Text, StepId>(), person_ids = Map<Text, PersonId>()
   for id, step in plan.procedure.steps { step_ids[key_of(step.name)] = id }
-  for id, person in plan.people { person_ids[letters_of(key_of(person.name))] = id }
+  for id, person in plan.people { person_ids[key_of(person.name)] = id }
   Reader { step_ids, person_ids, batch: Batch.new(plan.procedure) }
 }
 
@@ -82,7 +82,7 @@ fn Reader.add_option(edit self, procedure: Procedure, line: Line, operands: Str)
 }
 
 fn Reader.find_person(self, line: Line, name: Name) -> PersonId {
-  @person_ids.get(letters_of(name.key)) else fail line.error("{name.text} isn't on the roster")
+  @person_ids.get(name.key) else fail line.error("{name.text} isn't on the roster")
 }
 
 // An outer choice is listed before those inside it, so one pass finds each that's reached.

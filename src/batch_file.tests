@@ -24,7 +24,7 @@ test "a batch may be empty" {
 
 test "lines come in any order, and names are spelled as freely as elsewhere" {
   batch = read(
-    "signed REWORK: deluca;took Result: Cracks;away YILMAZ, Ana;away ana;"
+    "signed REWORK: de luca;took Result: Cracks;away YILMAZ, Ana;away ana;"
       + "  took  product : oral;signed weigh: Ana"
   )
 

@@ -753,6 +753,8 @@ test "a signer who is needed later would leave the batch stuck" with scenarios {
   people = "Ana: operator, QA;Hana: QA;Ivo: QA, QP;De Luca: QA, QP"
   with_tool(() => {
     expect advice_on(procedure, people, "# Batch 0417;away DeLuca;signed Weigh: ana")
+      == refused("batch:2: DeLuca isn't on the roster")
+    expect advice_on(procedure, people, "# Batch 0417;away De Luca;signed Weigh: ana")
       == printed(0, """
         Next: step record review
           Hana: safe

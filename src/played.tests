@@ -62,7 +62,7 @@ fn DrawnBatch.is_certain_to_reach(self, option: Str) -> Bool {
 }
 
 pub fn DrawnBatch.file(self, seed: Int) -> Text {
-  var rng = random.new(seed), lines = @signed.map((step, person) => "signed S{step}: p {person}")
+  var rng = random.new(seed), lines = @signed.map((step, person) => "signed S{step}: P{person}")
   lines.append(@given.map(option => "took {option.replace(" =", ":")}"))
   if not @away.is_empty() {
     lines.push("away {@away.map(person => "P{person}").join(", ")}")

@@ -47,9 +47,9 @@ fn starts_with_letter_or_digit(text: Str) -> Bool {
   text.chars.first() is some(c) and (unicode.is_letter(c) or unicode.is_digit(c))
 }
 
-// People are told apart only by their letters and digits, so "De Luca" is "DeLuca". That would be
-// unsafe for qualifications, where "press 1.2" isn't "press 12".
-pub fn letters_of(key: Str) -> Text {
+// Names with the same letters and digits, such as "De Luca" and "DeLuca", may be one person. That's
+// reason enough to refuse a roster, but never to match a name: "N/A" isn't a signature of NA's.
+fn letters_of(key: Str) -> Text {
   key_of(unicode.nfkc(unicode.split_where(key, is_separator).join("")))
 }
 
