@@ -286,6 +286,31 @@ test "sign-offs in a department of a real size are decided" (seed: Int) with sce
   })
 }
 
+// Only one of the author and the approver can review, so the other is always left to release.
+test "two sign-offs and one review are all clear" with scenarios {
+  (people, work_steps) = each((5, 6), (10, 12), (4, 30), (15, 30))
+  work = List.filled_by(work_steps, at => "w{at + 1}")
+  steps = (["author", "approve"] + work + ["review", "release"]).map(name => "step {name}: x")
+  rules = ["author: approve,", "approve:", "release: review,"].map(
+    start => "different {start} {work.join(", ")}"
+  )
+  team = List.filled_by(people, at => "P{at + 1}: x").join(";")
+  with_tool(() => {
+    expect check((steps + rules).join(";"), team) == printed(0, """
+      Branch 1: can be staffed
+        For example:
+          author   P1
+          approve  P2
+          {work.map(name => "{name.pad_end(9)}P3").join("\n    ")}
+          review   P2
+          release  P1
+
+      Summary: 1 of 1 branch can be staffed
+      All clear.
+      """)
+  })
+}
+
 // The release is only blocked if Ana both approves and reviews, and the rest of her team do work.
 test "a dead end that keeps someone for a sign-off is found without giving up" with scenarios {
   work = List.filled_by(10, number => "work {number}")
