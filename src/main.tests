@@ -311,6 +311,48 @@ test "two sign-offs and one review are all clear" with scenarios {
   })
 }
 
+// The members of a panel all differ, and do no work. The releaser has neither worked nor reviewed.
+// The release comes last, and the other steps in any order that has the panel before the work.
+fn with_panel(members: Int, pairs_of_steps: Int, reviews: Int, edit rng: Rng) -> Text {
+  work = List.filled_by(pairs_of_steps, at => "do {at}, verify {at}")
+  var lines = List<Text>()
+  for at in 0..members {
+    others = List.filled_by(at, earlier => "approve {earlier}") + work
+    lines.push("step approve {at}: anyone;different approve {at}: {others.join(", ")}")
+  }
+
+  for at, pair in work {
+    lines.push("step do {at}: anyone;step verify {at}: anyone;different {pair}, release")
+  }
+
+  for at in 0..reviews {
+    review = "step review {at}: anyone;different review {at}, release"
+    lines.insert(rng.between(0, lines.size), review)
+  }
+
+  "{lines.join(";")};step release: QP"
+}
+
+// Every QP can be used up, unless they outnumber the steps that do that, or the panel has to have
+// more of them than there are reviews.
+test "a panel of any size is decided, however many reviews there are" (seed: Int) with scenarios {
+  var rng = random.new(seed)
+  (members, pairs_of_steps, reviews) = (rng.between(1, 5), rng.between(1, 15), rng.between(0, 3))
+  (people, trainees) = (rng.between(members + 3, 15), rng.between(0, 2))
+  var team = List.filled_by(people, at => "p{at}: {if at < trainees { "none" } else { "QP" }}")
+  rng.shuffle(edit team)
+  procedure = with_panel(members, pairs_of_steps, reviews, edit rng)
+  is_safe = people - trainees > 2 * pairs_of_steps + reviews or members - trainees > reviews
+  with_tool(() => {
+    ended = check(procedure, team.join(";"))
+    expect not ended.stdout.contains("gave up")
+    expect ended.exit_code == if is_safe { 0 } else { 3 }
+    if not is_safe {
+      expect check(procedure, team.join(";"), "--effort 0").exit_code == 4
+    }
+  })
+}
+
 // The release is only blocked if Ana both approves and reviews, and the rest of her team do work.
 test "a dead end that keeps someone for a sign-off is found without giving up" with scenarios {
   work = List.filled_by(10, number => "work {number}")
