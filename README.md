@@ -325,13 +325,13 @@ safe, once the signers that were found have been tested on that branch, or on ev
 - Reading a batch file and refusing its mistakes, and which choices come before which steps.
 - The advice's words and order, which broken lines and which options it lists, and that what it calls
   next is the first thing that's left.
-- That searches never crash the program, and seldom give up. Some small, safe procedures are left
-  undecided, and REVIEWS.md has one.
+- That searches never crash the program, and seldom give up. Even a small, safe procedure may be
+  left undecided.
 - That explanations have no step or signature to spare.
 
 Besides examples, the tests draw small procedures with nested choices, several qualifications for a
 step and both forms of restriction. Each goes through the command as text, and its whole report and
 exit code are compared with a model that tries every history on every route. They also draw
-departments of up to 15 people, with some common kinds of sign-off, where no search may give up.
+departments of up to 15 people, with sign-offs, panels and reviews, where no search may give up.
 Drawn reports that are cut down by `--only` are compared with the full ones, and the model's summary.
 Advice on drawn batches is compared with a model that plays every signature and every option.

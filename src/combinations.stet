@@ -4,6 +4,7 @@
 // every history, since only the steps that share a restriction with that one can block it.
 import bitset { BitSet }
 import ./procedure { StepId }
+import ./reserve { has_reserve, signs_any, uses_up }
 import ./roster { PersonId }
 import ./search { Groups, are_groups_of }
 import ./shortage { crowded_part }
@@ -66,17 +67,6 @@ spec fn Attack.is_open_to(self, history: Staffing, person: Int) -> Bool {
     and not signs_any(history, person, @rivals)
 }
 
-spec fn signs_any(history: Staffing, person: Int, steps: [StepId]) -> Bool {
-  any step in steps { signer(history, step) == person }
-}
-
-// Each of these people has signed one of these steps.
-spec fn uses_up(history: Staffing, people: BitSet, steps: [StepId]) -> Bool {
-  every person: Int {
-    if people.has(person) { signs_any(history, person, steps) }
-  }
-}
-
 // Looks for a way to block `steps[at]`. If there's none, it looks for a way to leave that step only
 // its risky signers, which blocks a later one.
 pub fn find_blocking(
@@ -96,6 +86,8 @@ pub fn find_blocking(
   qualified = plan.qualified[attack.target]
   var blocking = if attack.partners.first() is some(partner) {
     attack.split_from(partner, edit budget)
+  } else if attack.cannot_use_up(qualified, effort) {
+    :impossible
   } else {
     attack.use_up(qualified, [], at, edit budget)
   }
@@ -301,6 +293,19 @@ fn Attack.other_signatures(self, step: StepId, person: PersonId) -> List<Signatu
   }
 
   others.map(other => Signature { step, person: other })
+}
+
+// The count comes first, since it's quicker and settles most steps. The search for a reserve has an
+// effort of its own, so that it takes no guesses from `use_up`.
+fn Attack.cannot_use_up(self, people: BitSet, effort: Size) -> Bool {
+  claim if result {
+    every history: Staffing {
+      if @is_reached_by(history) { not uses_up(history, people, @rivals) }
+    }
+  }
+
+  not @has_a_step_for_each(people, @rivals)
+    or has_reserve(@plan, @steps[..@at], @earlier, people, @rivals, effort)
 }
 
 // Whoever signs an earlier step that has all of the target's rivals can't have signed any of them.

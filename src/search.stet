@@ -84,6 +84,25 @@ pub fn search(plan: Plan, question: Question, edit budget: Budget) -> Outcome {
 pub fn Groups.of(plan: Plan, question: Question) -> Groups {
   claim are_groups_of(result, plan, question)
 
+  Groups.linking(plan.procedure.steps.size, links_among(plan, question))
+}
+
+// The restrictions that apply between the question's steps.
+pub fn links_among(plan: Plan, question: Question) -> List<Link> {
+  claim every link in result {
+    question.steps.has(link.first) and question.steps.has(link.second)
+  }
+
+  claim every staffing: Staffing {
+    if is_valid(plan, question, staffing) { keeps_links(result, staffing) }
+  }
+
+  claim every rule in plan.procedure.restrictions {
+    if question.steps.has(rule.first) and question.steps.has(rule.second) {
+      result.has(Link.of(rule))
+    }
+  }
+
   present = BitSet.of(question.steps)
   var links = List<Link>()
   links.reserve(plan.procedure.restrictions.size)
@@ -100,7 +119,7 @@ pub fn Groups.of(plan: Plan, question: Question) -> Groups {
     if present.has(rule.first) and present.has(rule.second) { links.push(Link.of(rule)) }
   }
 
-  Groups.linking(plan.procedure.steps.size, links)
+  links
 }
 
 // Groups the steps that are numbered below `count`.

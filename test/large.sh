@@ -40,6 +40,19 @@ check 1 'IMPOSSIBLE'
 { seq -f 'p%g: operator' 492; seq -f 'q%g: operator, QP' 8; } > roster
 check 3 'and q8 signs "verify 4", nobody is left for "release".'
 
+# Two sign-offs and one review always leave someone to release, however much work there is.
+for work in $(seq 30) 1000; do
+  names=$(seq -f 'w%g' -s ', ' "$work")
+  {
+    printf 'step %s: x\n' author approve $(seq -f 'w%g' "$work") review release
+    printf "different %s $names\n" 'author: approve,' 'approve:' 'release: review,'
+  } > procedure
+  for people in $(seq 4 15) 500; do
+    seq -f 'p%g: x' "$people" > roster
+    check 0 'All clear.'
+  done
+done
+
 # Twelve choices in a row make 4,096 branches.
 for i in $(seq 12); do
   printf 'step do %s: operator\nchoice deviation %s\noption no\noption yes\n' "$i" "$i"
