@@ -1,11 +1,5 @@
 # Notes
 
-## Open question
-- Should `--only` say "All clear." and exit with 0 when the branches shown are clear, but another
-  isn't? Its ticket has the last line and the exit code follow from the summary, which would say yes.
-  Rule 6 says no, and the ticket doesn't name that rule, so it's kept: such a report says that it isn't
-  an all-clear, and exits with 4. To answer yes, rule 6 has to be cut down to the branches shown.
-
 ## Rules that must always hold
 1. An example assignment gives every step of its branch to a qualified person, and keeps every
    same-person and different-person restriction on that branch.
@@ -42,8 +36,10 @@
   absence is of one person, for a whole batch. Early signatures assume that everyone is present.
 - `same A: B, C` doesn't tie B to C on a branch without A. `same A, B, C` does.
 - A combination of signatures is an example. One is given for each step that can be blocked, so
-  ruling it out may reveal another. It takes all of its signatures to block that step, though fewer
-  may block a later one.
+  ruling it out may reveal another. Unless effort runs out, it takes all of its signatures to block
+  that step, though fewer may block a later one.
+- When effort runs out, an explanation may have a step or a signature to spare, without saying so.
+  It's still true.
 - A signature counts as permitted if some run of permitted signatures allows it, even a run that's
   already doomed. So one unsuitable person may be listed for several steps that share a signer.
 - Names that differ only in case, the width of a space, invisible characters or how an accent was

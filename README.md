@@ -234,6 +234,8 @@ left undecided, and advice says `undecided` in its place. Most searches need no 
   and 40 steps, six choices of two or three options usually take well under a second.
 - `--only` still counts through every branch, to number them, at some four million a second. When the
   branches shown are clear, it can take as long as the full report.
+- When effort runs out, an explanation may have a step or a signature to spare, without saying so.
+  It's still true, and a higher `--effort` may shorten it.
 - Steps are taken to be signed in the order they're listed. If some can really be signed in another
   order, that may have dead ends which aren't reported.
 - The report staffs each branch by itself. A step before a choice may go to different people on
@@ -315,19 +317,20 @@ safe, once the signers that were found have been tested on that branch, or on ev
 
 **Only tested:**
 - The rest of reading the files: that each step, qualification, choice and restriction is read as it
-  was written, that a file with no mistake is accepted, and that someone who is listed under two
-  spellings with the same letters is refused.
-- Which spellings are one name, that exclusive choices may share a name, and the lines that a refusal
-  points to.
+  was written, that a file with no mistake is accepted, and that a roster is refused for a heading, a
+  crossed-off name, or someone who is listed under two spellings with the same letters.
+- Which spellings are one name, that case never matters, that exclusive choices may share a name, and
+  the lines that a refusal points to.
 - The report's words, order and summary, and its exit codes 2, 3 and 4.
 - Reading `--only` and refusing its mistakes, and that branches which aren't shown affect nothing but
   the all-clear.
-- Reading a batch file and refusing its mistakes, and which choices come before which steps.
+- Reading a batch file and refusing its mistakes, whose signature a name is, which choices come before
+  which steps, and that a second `--batch` is refused.
 - The advice's words and order, which broken lines and which options it lists, and that what it calls
   next is the first thing that's left.
 - That searches never crash the program, and seldom give up. Even a small, safe procedure may be
   left undecided.
-- That explanations have no step or signature to spare.
+- That explanations have no step or signature to spare, unless effort runs out.
 
 Besides examples, the tests draw small procedures with nested choices, several qualifications for a
 step and both forms of restriction. Each goes through the command as text, and its whole report and
