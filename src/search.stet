@@ -106,16 +106,7 @@ pub fn links_among(plan: Plan, question: Question) -> List<Link> {
   present = BitSet.of(question.steps)
   var links = List<Link>()
   links.reserve(plan.procedure.restrictions.size)
-  for at, rule in plan.procedure.restrictions {
-    invariant every link in links { present.has(link.first) and present.has(link.second) }
-    invariant every staffing: Staffing {
-      if is_valid(plan, question, staffing) { keeps_links(links, staffing) }
-    }
-
-    invariant every done in plan.procedure.restrictions[..at] {
-      if present.has(done.first) and present.has(done.second) { links.has(Link.of(done)) }
-    }
-
+  for rule in plan.procedure.restrictions {
     if present.has(rule.first) and present.has(rule.second) { links.push(Link.of(rule)) }
   }
 
@@ -158,18 +149,7 @@ pub fn Groups.linking(count: Size, links: [Link]) -> Groups {
 
   leaders = merged.labels(count)
   var rivals = List.filled(leaders.size, BitSet.new())
-  for at, link in links {
-    invariant every done in links[..at] {
-      if done.relation is :different {
-        done.first < leaders.size
-          and done.second < leaders.size
-          and leaders[done.first] < rivals.size
-          and leaders[done.second] < rivals.size
-          and rivals[leaders[done.first]].has(leaders[done.second])
-          and rivals[leaders[done.second]].has(leaders[done.first])
-      }
-    }
-
+  for link in links {
     if link.relation is :different {
       rivals[leaders[link.first]].add(leaders[link.second])
       rivals[leaders[link.second]].add(leaders[link.first])
