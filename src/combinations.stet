@@ -4,11 +4,10 @@
 // every history, since only the steps that share a restriction with that one can block it.
 import bitset { BitSet }
 import ./procedure { StepId }
-import ./reserve { has_reserve, signs_any, uses_up }
+import ./reserve { has_reserve, has_reserve_by_count, keeps_a_reserve, signs_any, uses_up }
 import ./roster { PersonId }
 import ./search { Groups, are_groups_of }
-import ./shortage { crowded_part }
-import ./solver { Budget, Openings }
+import ./solver { Budget }
 import ./staffing {
   Plan, Question, Signature, Staffing, can_go_on, is_qualified, is_valid, may_sign, signer,
 }
@@ -38,26 +37,27 @@ pub spec fn has_viable_signers(viable: [BitSet], plan: Plan, steps: [StepId]) ->
     }
 }
 
-// The earlier steps that restrict the target: its `partners` have to have its signer, and its
-// `rivals` can't. Earlier steps that share a signer are represented by their leader.
-type Attack {
-  plan: read Plan,
-  steps: [StepId],
-  viable: [BitSet],
-  at: Size,
-  target: StepId,
-  earlier: Groups,
-  partners: List<StepId>,
-  rivals: List<StepId>,
+// An attempt to block the target, which is `steps[at]`. Of the steps before it, its `partners` have
+// to have its signer, and its `rivals` can't. `groups` is of those earlier steps alone, and each
+// partner or rival is the leader of its group.
+pub type Attack {
+  pub readonly plan: read Plan,
+  pub readonly steps: [StepId],
+  pub readonly viable: [BitSet],
+  pub readonly at: Size,
+  pub readonly target: StepId,
+  pub readonly groups: Groups,
+  pub readonly partners: List<StepId>,
+  pub readonly rivals: List<StepId>,
 }
   claim @at < @steps.size and @target == @steps[@at]
   claim has_viable_signers(@viable, @plan, @steps)
-  claim are_groups_of(@earlier, @plan, Question { steps: @steps[..@at] })
+  claim are_groups_of(@groups, @plan, Question { steps: @steps[..@at] })
   claim every step in @partners { @steps[..@at].has(step) }
   claim every step in @rivals { @steps[..@at].has(step) }
 
 // The batch has got to the target, by signatures that are each harmless.
-spec fn Attack.is_reached_by(self, history: Staffing) -> Bool {
+pub spec fn Attack.is_reached_by(self, history: Staffing) -> Bool {
   is_careful(@plan, @steps, @at, history)
 }
 
@@ -65,6 +65,25 @@ spec fn Attack.is_reached_by(self, history: Staffing) -> Bool {
 spec fn Attack.is_open_to(self, history: Staffing, person: Int) -> Bool {
   (every step in @partners { signer(history, step) == person })
     and not signs_any(history, person, @rivals)
+}
+
+// Those of the target's signers that an attack tries to use up.
+pub type Team = qualified | viable
+
+pub fn Attack.members_of(self, team: Team) -> read BitSet {
+  match team {
+    :qualified => @plan.qualified[@target]
+    :viable => @viable[@target]
+  }
+}
+
+// Once the team is used up, a batch is stuck by this position. Without just its viable signers, the
+// target can still go to a risky one, which blocks a later step.
+fn Attack.stuck_by(self, team: Team) -> Size {
+  match team {
+    :qualified => @at
+    :viable => @steps.size
+  }
 }
 
 // Looks for a way to block `steps[at]`. If there's none, it looks for a way to leave that step only
@@ -83,18 +102,15 @@ pub fn find_blocking(
 
   attack = Attack(plan, steps, viable, at)
   var budget = Budget { tries: effort }
-  qualified = plan.qualified[attack.target]
   var blocking = if attack.partners.first() is some(partner) {
     attack.split_from(partner, edit budget)
-  } else if attack.cannot_use_up(qualified, effort) {
-    :impossible
   } else {
-    attack.use_up(qualified, [], at, edit budget)
+    attack.use_up(:qualified, effort, edit budget)
   }
 
-  has_risky_signers = not viable[attack.target].has_all(qualified)
+  has_risky_signers = not viable[attack.target].has_all(plan.qualified[attack.target])
   if blocking is :impossible and attack.partners.is_empty() and has_risky_signers {
-    blocking = attack.use_up(viable[attack.target], [], steps.size, edit budget)
+    blocking = attack.use_up(:viable, effort, edit budget)
   }
 
   :found(trap) = blocking else return blocking
@@ -124,7 +140,7 @@ fn Attack.new(plan: Plan, steps: [StepId], viable: [BitSet], at: Size) -> Attack
   }
 
   (target, before) = (steps[at], BitSet.of(steps[..at]))
-  earlier = Groups.of(plan, Question { steps: steps[..at] })
+  groups = Groups.of(plan, Question { steps: steps[..at] })
   var partners = BitSet.new(), rivals = BitSet.new()
   prove every staffing: Staffing {
     if is_valid(plan, Question { steps }, staffing) {
@@ -148,9 +164,9 @@ fn Attack.new(plan: Plan, steps: [StepId], viable: [BitSet], at: Size) -> Attack
     invariant every done in plan.procedure.restrictions[..seen] {
       tied = if done.first == target { done.second } else { done.first }
       if (done.first == target or done.second == target) and before.has(tied) {
-        tied < earlier.leaders.size and match done.relation {
-          :same => partners.has(earlier.leaders[tied])
-          :different => rivals.has(earlier.leaders[tied])
+        tied < groups.leaders.size and match done.relation {
+          :same => partners.has(groups.leaders[tied])
+          :different => rivals.has(groups.leaders[tied])
         }
       }
     }
@@ -165,8 +181,8 @@ fn Attack.new(plan: Plan, steps: [StepId], viable: [BitSet], at: Size) -> Attack
 
     if not before.has(other) { continue }
     match rule.relation {
-      :same => partners.add(earlier.leaders[other])
-      :different => rivals.add(earlier.leaders[other])
+      :same => partners.add(groups.leaders[other])
+      :different => rivals.add(groups.leaders[other])
     }
   }
 
@@ -176,10 +192,10 @@ fn Attack.new(plan: Plan, steps: [StepId], viable: [BitSet], at: Size) -> Attack
     viable,
     at,
     target,
-    earlier,
+    groups,
     partners: partners.list(),
     // A step with many rivals of its own is tried first, while there's still someone free for it.
-    rivals: rivals.list().sorted_by(step => -earlier.rivals[step].count()),
+    rivals: rivals.list().sorted_by(step => -groups.rivals[step].count()),
   }
 }
 
@@ -251,7 +267,7 @@ fn Attack.ways_to_split(self, partner: StepId, person: PersonId) -> List<Signatu
       }
     }
 
-    if @viable[step].has(person) and not @earlier.rivals[partner].has(step) {
+    if @viable[step].has(person) and not @groups.rivals[partner].has(step) {
       ways.push(Signature { step, person })
     }
   }
@@ -295,40 +311,20 @@ fn Attack.other_signatures(self, step: StepId, person: PersonId) -> List<Signatu
   others.map(other => Signature { step, person: other })
 }
 
-// The count comes first, since it's quicker and settles most steps. The search for a reserve has an
-// effort of its own, so that it takes no guesses from `use_up`.
-fn Attack.cannot_use_up(self, people: BitSet, effort: Size) -> Bool {
-  claim if result {
-    every history: Staffing {
-      if @is_reached_by(history) { not uses_up(history, people, @rivals) }
-    }
-  }
+// A target with no partner loses each of its candidates who signs one of its rivals. This looks for
+// signatures that cost it the whole team.
+fn Attack.use_up(self, team: Team, effort: Size, edit budget: Budget) -> Blocking {
+  claim if result is :found(trap) { is_real(trap, @plan, @steps) }
+  claim if result is :found(trap) { @at <= trap.stuck_at <= @stuck_by(team) }
+  claim if result is :impossible { keeps_a_reserve(self, @members_of(team), @rivals) }
 
-  not @has_a_step_for_each(people, @rivals)
-    or has_reserve(@plan, @steps[..@at], @earlier, people, @rivals, effort)
+  if has_reserve(self, team, effort) { return :impossible }
+  @guess_signatures(@members_of(team), [], @stuck_by(team), edit budget)
 }
 
-// Whoever signs an earlier step that has all of the target's rivals can't have signed any of them.
-// Guessing would only learn that by trying every way to use up the other people.
-fn Attack.spares_one_of(self, people: BitSet) -> Bool {
-  claim if result {
-    every history: Staffing {
-      if @is_reached_by(history) { not uses_up(history, people, @rivals) }
-    }
-  }
-
-  for step in @steps[..@at] {
-    if @rivals.all(rival => @earlier.rivals[step].has(rival)) and people.has_all(@viable[step]) {
-      return true
-    }
-  }
-
-  false
-}
-
-// A target with no partner is blocked once each of its candidates has signed one of its rivals.
-// `left` has those who haven't yet, and the batch has to get stuck by position `furthest`.
-fn Attack.use_up(
+// Guesses which rival each member of a team signs. `left` has those who have none in `signed`, and
+// the batch has to get stuck by position `furthest`.
+fn Attack.guess_signatures(
   self,
   left: BitSet,
   signed: [Signature],
@@ -349,8 +345,6 @@ fn Attack.use_up(
   }
 
   unsigned = @rivals.filter(step => not signed.any(signature => signature.step == step))
-  if @spares_one_of(left) or not @has_a_step_for_each(left, unsigned) { return :impossible }
-
   person = left.first_from(0) else panic("signatures that use everyone up block the target")
   var others = copy left
   others.remove(person)
@@ -378,60 +372,14 @@ fn Attack.use_up(
       :undecided => return :undecided
       :forbidden => {}
       :trap(_) | :harmless(_) => {
-        blocking = @use_up(others, more, furthest, edit budget)
+        if has_reserve_by_count(self, others, unsigned.filter(other => other != step)) { continue }
+        blocking = @guess_signatures(others, more, furthest, edit budget)
         if blocking is not :impossible { return blocking }
       }
     }
   }
 
   :impossible
-}
-
-// This is the test for a shortage, with steps and people changing places.
-fn Attack.has_a_step_for_each(self, people: BitSet, steps: [StepId]) -> Bool {
-  proved require every step in steps { @rivals.has(step) }
-  claim if not result {
-    every history: Staffing {
-      if @is_reached_by(history) { not uses_up(history, people, steps) }
-    }
-  }
-
-  if @outnumber_their_steps(people, steps) { return false }
-  steps_by_person: Openings = Map.of(people.list(), person => {
-    (person, BitSet.of(steps.filter(step => @viable[step].has(person))))
-  })
-
-  var crowded = BitSet.of(crowded_part(steps_by_person, people.list()))
-  crowded.retain_all(people)
-  not @outnumber_their_steps(crowded, steps)
-}
-
-// The matching only proposes people. This decides, so it's all that has to be proved.
-fn Attack.outnumber_their_steps(self, people: BitSet, steps: [StepId]) -> Bool {
-  proved require every step in steps { @rivals.has(step) }
-  claim if result {
-    every history: Staffing {
-      if @is_reached_by(history) { not uses_up(history, people, steps) }
-    }
-  }
-
-  (listed, theirs) = (people.list(), steps.filter(step => @viable[step].has_any(people)))
-  prove every history: Staffing {
-    if @is_reached_by(history) and uses_up(history, people, steps) { listed.size <= theirs.size }
-  } by {
-    prove every step in steps { @viable[step].has(signer(history, step)) }
-    needs_a_step_each(listed, theirs, history)
-  }
-
-  listed.size > theirs.size
-}
-
-proof fn needs_a_step_each(people: [PersonId], steps: [StepId], history: Staffing) {
-  require every at in 1..people.size { people[at - 1] < people[at] }
-  require every person in people { signs_any(history, person, steps) }
-  claim people.size <= steps.size
-
-  pigeonhole(people, person => Int(person), steps.map(step => signer(history, step)))
 }
 
 // Drops the signatures that aren't needed to block the step, and puts the rest in the order they're
