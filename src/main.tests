@@ -33,6 +33,12 @@ pub fn refused(message: Str) -> CommandResult {
   CommandResult { exit_code: 2, stderr: "enough-to-sign: {message}\n" }
 }
 
+// Each step differs from the next, and the last from the first. With two operators, it takes
+// guesses to staff an even ring, or to learn that an odd one is impossible.
+pub fn ring_of(size: Int) -> Text {
+  List.filled_by(size, at => "step s{at}: operator;different s{at}, s{(at + 1) % size}").join(";")
+}
+
 pub const weighing = "step weigh: operator;step verify: operator;different weigh, verify"
 pub const two_operators = "Ana: operator;Ben: operator"
 pub const three_operators = "{two_operators};Cy: operator"

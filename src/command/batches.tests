@@ -6,6 +6,15 @@ import ../main {
 }
 import ../played { DrawnBatch, Printed }
 
+fn advice_on_drawn(batch: DrawnBatch, seed: Int, options: Str = "") -> CommandResult {
+  advice_on(batch.drawn.procedure(), batch.drawn.roster(), batch.file(seed), options)
+}
+
+fn drawn_batch(seed: Int) -> DrawnBatch {
+  drawn = if seed % 2 == 0 { Department.random(seed) } else { Department.forked(seed) }
+  DrawnBatch.random(drawn, seed + 1)
+}
+
 test "a signer who is needed later would leave the batch stuck" with scenarios {
   steps = "step weigh: operator;step record review: QA;step release: QP"
   procedure = "{steps};different record review: weigh, release"
@@ -162,15 +171,6 @@ test "advice that couldn't be written doesn't pass for a safe batch" with scenar
     process.close_output()
     expect process.wait_for_exit(1m) == 2
   })
-}
-
-fn advice_on_drawn(batch: DrawnBatch, seed: Int, options: Str = "") -> CommandResult {
-  advice_on(batch.drawn.procedure(), batch.drawn.roster(), batch.file(seed), options)
-}
-
-fn drawn_batch(seed: Int) -> DrawnBatch {
-  drawn = if seed % 2 == 0 { Department.random(seed) } else { Department.forked(seed) }
-  DrawnBatch.random(drawn, seed + 1)
 }
 
 test "a drawn batch gets the advice that playing every move gives" with scenarios {

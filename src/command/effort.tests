@@ -2,42 +2,37 @@
 import server/scenarios
 import ../department { Department }
 import ../expected { check_report }
-import ../main { check, check_drawn, printed, three_operators, two_operators, with_tool }
+import ../main { check, check_drawn, printed, ring_of, three_operators, two_operators, with_tool }
 
 test "a search that gives up is neither impossible nor all clear" with scenarios {
-  steps = "step a: operator;step b: operator;step c: operator;step d: operator"
   with_tool(() => {
-    expect check("{steps};different a: b, d;different c: b, d", two_operators, "--effort 0")
-      == printed(4, """
-        Branch 1: UNDECIDED
-          The search for an assignment gave up.
+    expect check(ring_of(4), two_operators, "--effort 0") == printed(4, """
+      Branch 1: UNDECIDED
+        The search for an assignment gave up.
 
-        Summary: 0 of 1 branch can be staffed, 1 undecided
-          Some searches gave up. A higher --effort may settle them.
-        No problem was found, but that isn't an all-clear.
-        """)
+      Summary: 0 of 1 branch can be staffed, 1 undecided
+        Some searches gave up. A higher --effort may settle them.
+      No problem was found, but that isn't an all-clear.
+      """)
   })
 }
 
 test "the last --effort is the one that counts" with scenarios {
-  steps = "step a: operator;step b: operator;step c: operator;step d: operator"
-  procedure = "{steps};different a: b, d;different c: b, d"
   with_tool(() => {
-    expect check(procedure, two_operators, "--effort 9 --effort 0").exit_code == 4
-    expect check(procedure, two_operators, "--effort 0 --effort 9").exit_code == 3
+    expect check(ring_of(4), two_operators, "--effort 9 --effort 0").exit_code == 4
+    expect check(ring_of(4), two_operators, "--effort 0 --effort 9").exit_code == 3
   })
 }
 
 // Five steps in a ring need three people, and it takes guesses to learn that two won't do.
 test "nobody is called indispensable when the search without them gives up" with scenarios {
-  steps = ["a", "b", "c", "d", "e"].map(name => "step {name}: operator").join(";")
-  ring = "{steps};different a: b, e;different c: b, d;different d, e"
   with_tool(() => {
-    hurried = check(ring, three_operators, "--effort 0")
+    hurried = check(ring_of(5), three_operators, "--effort 0")
     expect hurried.stdout.contains("  Undecided absences:\n    The search without Ana gave up.\n")
     expect not hurried.stdout.contains("Indispensable") and not hurried.stdout.contains("Without")
     expect hurried.exit_code == 4
-    expect check(ring, three_operators).stdout.contains("Indispensable:\n    Ana  on 1 branch")
+    expect check(ring_of(5), three_operators).stdout
+      .contains("Indispensable:\n    Ana  on 1 branch")
   })
 }
 

@@ -6,6 +6,14 @@ import ../main {
   check, check_drawn, printed, three_operators, two_operators, weighing, with_tool, write_inputs,
 }
 
+// Returns the exit code.
+fn compare_with_model(drawn: Department) -> u8 {
+  ended = check_drawn(drawn)
+  expect ended.exit_code == drawn.exit_code() and ended.stderr == ""
+  check_report(drawn, ended.stdout)
+  drawn.exit_code()
+}
+
 test "a procedure with people to spare is all clear" with scenarios {
   with_tool(() => {
     expect check(weighing, three_operators) == printed(0, """
@@ -153,14 +161,6 @@ test "a report that couldn't be written doesn't pass for an all-clear" with scen
     process.close_output()
     expect process.wait_for_exit(1m) == 2
   })
-}
-
-// Returns the exit code.
-fn compare_with_model(drawn: Department) -> u8 {
-  ended = check_drawn(drawn)
-  expect ended.exit_code == drawn.exit_code() and ended.stderr == ""
-  check_report(drawn, ended.stdout)
-  drawn.exit_code()
 }
 
 test "a drawn department gets the report that trying everything gives" (seed: Int) with scenarios {

@@ -11,6 +11,58 @@ fn named_twice(name: Str, first_line: Int, later_line: Int) -> CommandResult {
 
 const result_choice = "choice result;option passes;option fails;end"
 
+const pressing = "step baskı: imalat;step kapanış: imalat, kontrol;same baskı, kapanış"
+
+// Gives each letter between square brackets a case, by English or Turkish rules.
+fn recased(template: Str, edit rng: Rng) -> Text {
+  var text = "", is_in_name = false
+  for c in template.chars {
+    if c is '[' | ']' {
+      is_in_name = c == '['
+    } else if is_in_name {
+      cases = if c is 'i' | 'ı' { "iİıI" } else { "{c}{unicode.upper_char(c)}" }
+      text.push_char(cases.char_list()[rng.below(cases.char_count())])
+    } else {
+      text.push_char(c)
+    }
+  }
+
+  text
+}
+
+fn in_capitals(text: Str) -> Text { unicode.upper(text).replace("İ", "I") }
+
+// These runs have a name in each place that one can be written. What they print is in capitals.
+fn recased_runs(edit rng: Rng) -> List<CommandResult> {
+  choice = "choice [işlem];option [sıvı];step [dizim]: [imalat], [ısı];option [iri];end"
+  rules = "same [tartım]: [dizim];different [dizim], [izin]"
+  procedure = "step [tartım]: [imalat];{choice};step [izin]: [anyone];{rules}"
+  people = "[ipek]: [imalat], [ısı];[ışık]: [ısı], [imalat];[ali]: [imalat];[idil]: [none]"
+  write_file(
+    "batch",
+    recased("signed [tartım]: [ali]\ntook [işlem]: [sıvı]\naway [idil]", edit rng),
+  )
+  runs: List<(Text, Text, Text)> = [
+    (procedure, people, ""),
+    (procedure, people, "--only '[işlem]: [iri]'"),
+    (procedure, people, "--batch batch"),
+    ("{procedure};step [izin]: [ısı]", people, ""),
+    ("{procedure};choice [işlem];option a;option b;end", people, ""),
+    ("{procedure};choice c;option [iri];option [iri];end", people, ""),
+    (procedure, "{people};[ışık]: [none]", ""),
+  ]
+
+  runs
+    .map(run => check(recased(run.0, edit rng), recased(run.1, edit rng), recased(run.2, edit rng)))
+    .map(ended => {
+      CommandResult {
+        ..ended,
+        stdout: in_capitals(ended.stdout),
+        stderr: in_capitals(ended.stderr),
+      }
+    })
+}
+
 test "a choice can't have the name of one that it follows" with scenarios {
   making = "option sterile;step sterilize: aseptic;option oral;step blend: operator;end"
   packing = "option sterile;step seal: operator;option oral;step bottle: aseptic;end"
@@ -92,8 +144,6 @@ test "a signature that nobody gave can't complete a batch" with scenarios {
   })
 }
 
-const pressing = "step baskı: imalat;step kapanış: imalat, kontrol;same baskı, kapanış"
-
 test "a Turkish capital doesn't take a qualification away" with scenarios {
   people = "Ana: imalat, kontrol;Cem: imalat, kontrol;Ben: İmalat"
   with_tool(() => {
@@ -122,56 +172,6 @@ test "a Turkish name is found in capitals" with scenarios {
     expect advice_on(procedure, people, "signed TARTIM: ipek  YILMAZ;away o'neil")
       == printed(0, "Next: step witness\n  Cy: safe\nThe batch is safe.")
   })
-}
-
-// Gives each letter between square brackets a case, by English or Turkish rules.
-fn recased(template: Str, edit rng: Rng) -> Text {
-  var text = "", is_in_name = false
-  for c in template.chars {
-    if c is '[' | ']' {
-      is_in_name = c == '['
-    } else if is_in_name {
-      cases = if c is 'i' | 'ı' { "iİıI" } else { "{c}{unicode.upper_char(c)}" }
-      text.push_char(cases.char_list()[rng.below(cases.char_count())])
-    } else {
-      text.push_char(c)
-    }
-  }
-
-  text
-}
-
-fn in_capitals(text: Str) -> Text { unicode.upper(text).replace("İ", "I") }
-
-// These runs have a name in each place that one can be written. What they print is in capitals.
-fn recased_runs(edit rng: Rng) -> List<CommandResult> {
-  choice = "choice [işlem];option [sıvı];step [dizim]: [imalat], [ısı];option [iri];end"
-  rules = "same [tartım]: [dizim];different [dizim], [izin]"
-  procedure = "step [tartım]: [imalat];{choice};step [izin]: [anyone];{rules}"
-  people = "[ipek]: [imalat], [ısı];[ışık]: [ısı], [imalat];[ali]: [imalat];[idil]: [none]"
-  write_file(
-    "batch",
-    recased("signed [tartım]: [ali]\ntook [işlem]: [sıvı]\naway [idil]", edit rng),
-  )
-  runs: List<(Text, Text, Text)> = [
-    (procedure, people, ""),
-    (procedure, people, "--only '[işlem]: [iri]'"),
-    (procedure, people, "--batch batch"),
-    ("{procedure};step [izin]: [ısı]", people, ""),
-    ("{procedure};choice [işlem];option a;option b;end", people, ""),
-    ("{procedure};choice c;option [iri];option [iri];end", people, ""),
-    (procedure, "{people};[ışık]: [none]", ""),
-  ]
-
-  runs
-    .map(run => check(recased(run.0, edit rng), recased(run.1, edit rng), recased(run.2, edit rng)))
-    .map(ended => {
-      CommandResult {
-        ..ended,
-        stdout: in_capitals(ended.stdout),
-        stderr: in_capitals(ended.stderr),
-      }
-    })
 }
 
 test "the case of a name never changes an answer, wherever it's written" (seed: Int)

@@ -4,7 +4,7 @@ import server/scenarios { CommandResult, run_command, write_file }
 import ../department { Department }
 import ../expected { cut_down, no_all_clear }
 import ../main {
-  check, check_drawn, example_procedure, example_roster, printed, refused, three_operators,
+  check, check_drawn, example_procedure, example_roster, printed, refused, ring_of, three_operators,
   two_operators, weighing, with_tool,
 }
 
@@ -15,6 +15,46 @@ fn check_only(procedure: Str, people: Str, values: List<Text>, options: Str = ""
 fn example_with_only(value: Str) -> CommandResult {
   check_only(example_procedure.utf8_lossy(), example_roster.utf8_lossy(), [value])
 }
+
+const tested_products = """
+  step weigh: operator
+  choice product
+    option sterile
+      step fill: aseptic
+      choice test result
+        option passes
+        option fails
+          step retest sterility: micro
+      end
+    option oral
+      step compress: press
+      choice test result
+        option passes
+        option fails
+          step retest hardness: analyst
+      end
+    option bulk
+  end
+  different weigh, fill
+  """
+
+const product_team = "Ana: operator, aseptic;Ben: operator, press;Cy: micro"
+
+// A procedure in which it takes this qualification to pack a blister.
+fn packing(qualification: Str) -> Text {
+  blister = "option blister;step pack blister: {qualification}"
+  choice = "choice packing;{blister};option bottle;step pack bottle: operator;end"
+  "step weigh: operator;{choice};different weigh: pack blister, pack bottle"
+}
+
+const bottle_report = """
+  Branch 2 (packing = bottle): can be staffed
+    For example:
+      weigh        Ana
+      pack bottle  Ben
+
+  Summary: 1 of 1 branch can be staffed
+  """
 
 test "a branch that's shown keeps its number, and the summary counts no other" with scenarios {
   with_tool(() => {
@@ -59,30 +99,6 @@ test "the exit code is that of the worst branch that's shown" with scenarios {
       """)
   })
 }
-
-const tested_products = """
-  step weigh: operator
-  choice product
-    option sterile
-      step fill: aseptic
-      choice test result
-        option passes
-        option fails
-          step retest sterility: micro
-      end
-    option oral
-      step compress: press
-      choice test result
-        option passes
-        option fails
-          step retest hardness: analyst
-      end
-    option bulk
-  end
-  different weigh, fill
-  """
-
-const product_team = "Ana: operator, aseptic;Ben: operator, press;Cy: micro"
 
 test "a branch is shown if it takes the option at any choice of that name" with scenarios {
   with_tool(() => {
@@ -134,22 +150,6 @@ test "a branch is shown only if it takes all of the options" with scenarios {
   })
 }
 
-// A procedure in which it takes this qualification to pack a blister.
-fn packing(qualification: Str) -> Text {
-  blister = "option blister;step pack blister: {qualification}"
-  choice = "choice packing;{blister};option bottle;step pack bottle: operator;end"
-  "step weigh: operator;{choice};different weigh: pack blister, pack bottle"
-}
-
-const bottle_report = """
-  Branch 2 (packing = bottle): can be staffed
-    For example:
-      weigh        Ana
-      pack bottle  Ben
-
-  Summary: 1 of 1 branch can be staffed
-  """
-
 test "part of a procedure that's all clear is all clear" with scenarios {
   with_tool(() => {
     expect check_only(packing("operator"), three_operators, ["packing: bottle"])
@@ -167,8 +167,7 @@ test "there's no all-clear if a branch that isn't shown has a problem" with scen
 }
 
 test "there's no all-clear if a search gives up on a branch that isn't shown" with scenarios {
-  steps = "step a: operator;step b: operator;step c: operator;step d: operator"
-  procedure = "choice lot;option small;option large;{steps};end;different a: b, d;different c: b, d"
+  procedure = "choice lot;option small;option large;{ring_of(4)};end"
   with_tool(() => {
     expect check_only(procedure, two_operators, ["lot: small"], "--effort 0") == printed(4, """
       Branch 1 (lot = small): can be staffed

@@ -2,6 +2,10 @@
 import server/scenarios { run_command }
 import ../main { check, printed, refused, three_operators, two_operators, weighing, with_tool }
 
+const misplaced_hash = `a name can't have a "#", and a comment goes on a line of its own`
+
+const witnessing = "step weigh: operator;step witness: anyone;different weigh, witness"
+
 test "a mistake is reported with its file and line" with scenarios {
   with_tool(() => {
     expect check("step a: x;same a, b", "Ana: x") == refused(`procedure:2: there's no step "b"`)
@@ -13,8 +17,6 @@ test "a mistake is reported with its file and line" with scenarios {
     expect run_command("--help").stdout.contains("usage")
   })
 }
-
-const misplaced_hash = `a name can't have a "#", and a comment goes on a line of its own`
 
 test "a # after other text is refused in either file" with scenarios {
   steps = "step weigh: operator;step verify: operator;step release: operator"
@@ -54,8 +56,6 @@ test "a qualification isn't cut short at a #" with scenarios {
     expect check("step weigh: press 2", "A: press 1;B: press 1").exit_code == 1
   })
 }
-
-const witnessing = "step weigh: operator;step witness: anyone;different weigh, witness"
 
 test "a heading in a roster can't sign a step" with scenarios {
   advice = `write "NAME: none" for someone with no qualification, and begin a heading with "#"`
