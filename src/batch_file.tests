@@ -1,6 +1,6 @@
 import bitset { BitSet }
 import random { Rng }
-import ./samples { batch_of, one_of, plan_of }
+import ./samples { batch_of, one_of, plan_of, refusal_of }
 
 const sterile = "option sterile;choice result;option passes;option fails;step refilter: anyone;end"
 const oral = "option oral;choice result;option fails;option cracks;step rework: anyone;end"
@@ -10,10 +10,7 @@ fn sample() -> Plan { plan_of(products, "Ana: none;De Luca: none;Yılmaz: none")
 
 fn read(source: Str) -> Batch { batch_of(sample(), source) }
 
-fn refusal(source: Str) -> Text {
-  _ = read(source) catch e { return "{e.line_number}: {e.message}" }
-  "accepted"
-}
+fn refusal(source: Str) -> Text { refusal_of(() => read(source)) }
 
 fn next_after(source: Str) -> Next? { read(source).next(sample().procedure) }
 

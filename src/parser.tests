@@ -1,5 +1,6 @@
 import random { Rng }
 import tasks
+import ./samples { refusal_of }
 
 const sample = """
   different Release: weigh, check
@@ -23,10 +24,7 @@ fn pairs_of(source: Str) -> List<Text> {
 }
 
 // In `source`, a semicolon stands for a line break.
-fn problem_in(source: Str) -> Text {
-  _ = parse(source.replace(";", "\n")) catch e { return "{e.line_number}: {e.message}" }
-  "no problem"
-}
+fn refusal(source: Str) -> Text { refusal_of(() => parse(source.replace(";", "\n"))) }
 
 test "steps keep their order, their needs and the options that lead to them" {
   steps = parse(sample).steps
@@ -55,35 +53,35 @@ test "a step is inside every option around it, however deep" {
 
 test "a restriction in an option needs a step in that option, or in one inside it" {
   start = "step a: x;choice c;option p;step b: x;choice d;option p;step e: x"
-  expect problem_in("{start};option q;end;same a, e;option q;end") == "no problem"
-  expect problem_in("{start};same a, b;option q;end;option q;end")
+  expect refusal("{start};option q;end;same a, e;option q;end") == "accepted"
+  expect refusal("{start};same a, b;option q;end;option q;end")
     == `8: neither "a" nor "b" is in this option, so move this line out of it`
 }
 
 test "a mistake in a step is refused" {
-  expect problem_in("# nothing") == "1: the procedure has no steps"
-  expect problem_in("stop a: x") == "1: expected step, same, different, choice, option or end"
-  expect problem_in(each("step a", "step a:"))
+  expect refusal("# nothing") == "1: the procedure has no steps"
+  expect refusal("stop a: x") == "1: expected step, same, different, choice, option or end"
+  expect refusal(each("step a", "step a:"))
     == `1: expected "step NAME: QUALIFICATION, ..." or "step NAME: anyone"`
-  expect problem_in("step a: x;step A: y") == `2: there's already a step "A", on line 1`
+  expect refusal("step a: x;step A: y") == `2: there's already a step "A", on line 1`
 }
 
 test "a mistake in a restriction is refused" {
-  expect problem_in("step a: x;same a, b") == `2: there's no step "b"`
-  expect problem_in("step a: x;same a") == "2: a restriction needs at least two steps"
-  expect problem_in("step a: x;different {each("a, A", "a: a")}") == `2: "a" is named twice`
-  expect problem_in("step a: x;step b: x;choice c;option p;same a, b;option q;end")
+  expect refusal("step a: x;same a, b") == `2: there's no step "b"`
+  expect refusal("step a: x;same a") == "2: a restriction needs at least two steps"
+  expect refusal("step a: x;different {each("a, A", "a: a")}") == `2: "a" is named twice`
+  expect refusal("step a: x;step b: x;choice c;option p;same a, b;option q;end")
     == `5: neither "a" nor "b" is in this option, so move this line out of it`
 }
 
 test "a mistake in a choice is refused" {
-  expect problem_in("choice c;option p;option q") == `1: this choice has no "end"`
-  expect problem_in("choice c;step a: x") == "2: a choice has to begin with an option"
-  expect problem_in("choice c;option p;end") == "1: a choice needs at least two options"
-  expect problem_in("choice c;option p;option P") == `3: this choice already has an option "P"`
-  expect problem_in("choice c;option p;option q;end c") == `4: "end" goes on a line by itself`
-  expect problem_in("option p") == "1: this option isn't inside a choice"
-  expect problem_in("end") == "1: there's no choice to end"
+  expect refusal("choice c;option p;option q") == `1: this choice has no "end"`
+  expect refusal("choice c;step a: x") == "2: a choice has to begin with an option"
+  expect refusal("choice c;option p;end") == "1: a choice needs at least two options"
+  expect refusal("choice c;option p;option P") == `3: this choice already has an option "P"`
+  expect refusal("choice c;option p;option q;end c") == `4: "end" goes on a line by itself`
+  expect refusal("option p") == "1: this option isn't inside a choice"
+  expect refusal("end") == "1: there's no choice to end"
 }
 
 // Each row has the ways that one name gets typed.
@@ -152,7 +150,7 @@ test "choices that share a name are refused just when some route has both" {
     var rng = random.new(seed), drawn = DrawnProcedure {}
     routes = drawn.add_choices(1 + rng.below(4) / 3, edit rng)
     clash = first_clash(drawn.choices, routes)
-    expect problem_in(drawn.lines.join(";")) == (clash else "no problem")
+    expect refusal(drawn.lines.join(";")) == (clash else "accepted")
 
     if Set.of(drawn.choices.map(choice => choice.name)).size < drawn.choices.size {
       if clash is none { accepted += 1 } else { refused += 1 }
@@ -168,6 +166,6 @@ test "a damaged procedure is read or refused, without a panic" (position: u16, b
   if byte is some(new) { damaged[index] = new } else { damaged.truncate(index) }
   _ = tasks.isolated(
     limits: tasks.Limits { cpu: :total(1s), memory: 1 << 28 },
-    () => problem_in(damaged.utf8_lossy()),
+    () => refusal(damaged.utf8_lossy()),
   )
 }

@@ -1,10 +1,7 @@
 import random { Rng }
-import ./samples { one_of }
+import ./samples { one_of, refusal_of }
 
-fn problem_in(source: Str) -> Text {
-  _ = parse(source) catch e { return "{e.line_number}: {e.message}" }
-  "no problem"
-}
+fn refusal(source: Str) -> Text { refusal_of(() => parse(source)) }
 
 test "a roster lists people and their qualifications" {
   expect parse("Ana Silva: Operator, line  lead\n# still in training\nBen:  none") == [
@@ -14,7 +11,7 @@ test "a roster lists people and their qualifications" {
 }
 
 test "nobody can be listed twice, however the name is spelled" {
-  expect problem_in("Ana Silva: a\n\nANA  silva: b") == "3: ANA silva is already listed on line 1"
+  expect refusal("Ana Silva: a\n\nANA  silva: b") == "3: ANA silva is already listed on line 1"
 }
 
 // Each row has the ways that one part of a name gets typed, with a bar between them.
@@ -38,16 +35,16 @@ test "two names are one person just when they have the same letters" (seed: Int)
   var rng = random.new(seed)
   name = List.filled_by(1 + rng.below(4), _ => rng.below(letters.size))
   other = name.map(letter => if rng.below(4) == 0 { rng.below(letters.size) } else { letter })
-  problem = problem_in("{typed(name, edit rng)}: a\n{typed(other, edit rng)}: a")
+  problem = refusal("{typed(name, edit rng)}: a\n{typed(other, edit rng)}: a")
   if other == name {
     expect problem.ends_with(" is already listed on line 1")
   } else {
-    expect problem == "no problem"
+    expect problem == "accepted"
   }
 }
 
 test "an accent, an initial or a number tells two people apart" {
-  expect problem_in("Zoe: none\nZoë: none\nZoe B.: none\nZoe 1: none\nZoe 2: none") == "no problem"
+  expect refusal("Zoe: none\nZoë: none\nZoe B.: none\nZoe 1: none\nZoe 2: none") == "accepted"
 }
 
 const names = "Ana|de Luca|Émile|İpek|ʻIolani|Ωμέγα|Жанна|李娜|علي|अनु|007|٧ Ali"
@@ -81,15 +78,15 @@ test "a roster is its people, unless a heading or a mark has it refused" (seed: 
   }
 
   if mistakes.first() is some(number) {
-    expect problem_in(source).starts_with("{number}: ")
+    expect refusal(source).starts_with("{number}: ")
   } else {
     expect parse(source) == people
   }
 }
 
 test "a malformed line is refused" {
-  expect problem_in("Ana") == `1: expected "NAME: QUALIFICATION, ..."`
-  expect problem_in(": a") == "1: a name is missing"
-  expect problem_in("Ana: a,, b") == "1: a name is missing"
-  expect problem_in("Ana, Ben: a") == `1: a name can't have a comma or a colon, but "Ana, Ben" does`
+  expect refusal("Ana") == `1: expected "NAME: QUALIFICATION, ..."`
+  expect refusal(": a") == "1: a name is missing"
+  expect refusal("Ana: a,, b") == "1: a name is missing"
+  expect refusal("Ana, Ben: a") == `1: a name can't have a comma or a colon, but "Ana, Ben" does`
 }
