@@ -2,21 +2,7 @@
 # Runs the built program on procedures that are far larger or tighter than a department's. None may
 # leave a search undecided.
 set -eu
-
-# check EXIT_CODE TEXT [ARGUMENT...] runs the program on the files procedure and roster.
-check() {
-  expected_code=$1 text=$2 code=0
-  shift 2
-  "$PROGRAM" procedure roster "$@" > out || code=$?
-  [ "$code" = "$expected_code" ] || { echo "expected exit code $expected_code, but got $code"; exit 1; }
-  grep -qF -- "$text" out || { echo "expected '$text' in: $(tail out)"; exit 1; }
-  if grep 'gave up' out; then exit 1; fi
-}
-
-expect_count() {
-  count=$(grep -cF -- "$2" out || true)
-  [ "$count" = "$1" ] || { echo "expected $1 lines with '$2', but got $count"; exit 1; }
-}
+. "$(dirname "$0")/helpers.sh"
 
 # Forty steps that all need different signers take exactly forty people.
 {
@@ -24,10 +10,10 @@ expect_count() {
   echo "different $(seq -f 's%g' -s ', ' 40)"
 } > procedure
 seq -f 'p%g: none' 40 > roster
-check 3 '1 of 1 branch can be staffed'
+expect_decided 3 '1 of 1 branch can be staffed'
 expect_count 40 'Without p'
 seq -f 'p%g: none' 39 > roster
-check 1 'IMPOSSIBLE'
+expect_decided 1 'IMPOSSIBLE'
 
 # A thousand steps and 500 people, of whom eight can release a batch that they didn't work on.
 {
@@ -38,7 +24,7 @@ check 1 'IMPOSSIBLE'
   echo 'step release: QP'
 } > procedure
 { seq -f 'p%g: operator' 492; seq -f 'q%g: operator, QP' 8; } > roster
-check 3 'and q8 signs "verify 4", nobody is left for "release".'
+expect_decided 3 'and q8 signs "verify 4", nobody is left for "release".'
 
 # Two sign-offs and one review always leave someone to release, however much work there is.
 for work in $(seq 30) 1000; do
@@ -49,7 +35,7 @@ for work in $(seq 30) 1000; do
   } > procedure
   for people in $(seq 4 15) 500; do
     seq -f 'p%g: x' "$people" > roster
-    check 0 'All clear.'
+    expect_decided 0 'All clear.'
   done
 done
 
@@ -59,9 +45,10 @@ for i in $(seq 12); do
   printf 'step investigate %s: operator\ndifferent do %s, investigate %s\nend\n' "$i" "$i" "$i"
 done > procedure
 seq -f 'p%g: operator' 50 > roster
-check 0 'Summary: 4,096 of 4,096 branches can be staffed'
+expect_decided 0 'Summary: 4,096 of 4,096 branches can be staffed'
 expect_count 4096 'Branch '
-check 0 'Summary: 1,024 of 1,024 branches' --only 'deviation 12: yes' --only 'deviation 1: yes'
+expect_decided 0 'Summary: 1,024 of 1,024 branches' \
+  --only 'deviation 12: yes' --only 'deviation 1: yes'
 expect_count 1024 'Branch '
 expect_count 1 'Branch 4096 '
 
@@ -71,8 +58,8 @@ expect_count 1 'Branch 4096 '
   printf 'option %s\nchoice result\noption passes\noption fails\nend\n' $(seq 1000)
   echo end
 } > procedure
-check 0 'Summary: 2,000 of 2,000 branches can be staffed'
-check 0 'Branch 2000 (product = 1000, result = fails)' --only 'result: fails'
+expect_decided 0 'Summary: 2,000 of 2,000 branches can be staffed'
+expect_decided 0 'Branch 2000 (product = 1000, result = fails)' --only 'result: fails'
 expect_count 1000 'result = fails'
 expect_count 0 'result = passes'
 
@@ -81,5 +68,5 @@ expect_count 0 'result = passes'
   echo 'step release: QP'
   printf 'choice d%s\noption no\noption yes\nend\n' $(seq 20)
 } > procedure
-check 1 'Branch 1048576 ' $(seq -f '--only=d%g:yes' 20)
+expect_decided 1 'Branch 1048576 ' $(seq -f '--only=d%g:yes' 20)
 expect_count 1 'Branch '

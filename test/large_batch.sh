@@ -2,15 +2,7 @@
 # Asks the built program for advice on batches of a department's size, and far larger. Nothing may be
 # left undecided.
 set -eu
-
-# advise EXIT_CODE TEXT runs the program on the files procedure, roster and batch.
-advise() {
-  code=0
-  "$PROGRAM" procedure roster --batch batch > out || code=$?
-  [ "$code" = "$1" ] || { echo "expected exit code $1, but got $code"; exit 1; }
-  grep -qF -- "$2" out || { echo "expected '$2' in: $(tail -n 20 out)"; exit 1; }
-  if grep undecided out; then exit 1; fi
-}
+. "$(dirname "$0")/helpers.sh"
 
 # Fifteen people, 40 steps and six choices of three options. Whoever prepares the batch also packs
 # it, in a way that isn't known until the last choice, and whoever releases it does nothing else.
@@ -37,9 +29,9 @@ advise() {
   printf 'qa: QA\nq1: operator, QA, QP\nq2: operator, checker, QA, QP\n'
 } > roster
 echo 'away all round' > batch
-advise 3 '  o1: risky (729 of 729 branches can be finished)'
+expect_decided 3 '  o1: risky (729 of 729 branches can be finished)' --batch batch
 : > batch
-advise 0 '  all round: risky (729 of 729 branches can be finished)'
+expect_decided 0 '  all round: risky (729 of 729 branches can be finished)' --batch batch
 
 # A supervisor who always takes the last safe line gets to the end.
 while ! grep -q 'is complete' out; do
@@ -47,7 +39,7 @@ while ! grep -q 'is complete' out; do
   safe=$(sed -n 's/^  \(.*\): safe$/\1/p' out | tail -n 1)
   if grep -q '^Next: step' out; then keyword=signed; else keyword=took; fi
   echo "$keyword $name: $safe" >> batch
-  advise 0 'The batch is '
+  expect_decided 0 'The batch is ' --batch batch
 done
 
 # A thousand steps and 500 people, with half of the batch signed and one releaser left.
@@ -64,7 +56,7 @@ done
   printf 'signed verify %s: p2\n' $(seq 250)
   seq -f 'away q%g' 7
 } > batch
-advise 0 '  q8: stuck'
+expect_decided 0 '  q8: stuck' --batch batch
 
 # Only the open branches take time: here 1,024 of the 2^50.
 for i in $(seq 50); do
@@ -72,4 +64,4 @@ for i in $(seq 50); do
 done > procedure
 echo 'Ana: operator' > roster
 printf 'took deviation %s: no\n' $(seq 12 50) > batch
-advise 3 '  no: risky (1 of 1,024 branches can be finished)'
+expect_decided 3 '  no: risky (1 of 1,024 branches can be finished)' --batch batch

@@ -1,34 +1,19 @@
 #!/bin/sh
 # Tests the output and exit codes of the built program, $PROGRAM. It runs in an empty folder.
 set -eu
-
-# Runs a command, saves what it prints in the files out and err, and checks its exit code.
-expect_exit() {
-  expected_code=$1
-  shift
-  code=0
-  "$@" > out 2> err || code=$?
-  if [ "$code" != "$expected_code" ]; then
-    echo "$*: expected exit code $expected_code, but got $code: $(cat err)"
-    exit 1
-  fi
-}
-
-expect_text() {
-  grep -qF -- "$2" "$1" || { echo "expected '$2' in $1, but got: $(cat "$1")"; exit 1; }
-}
+. "$(dirname "$0")/helpers.sh"
 
 printf 'step weigh: operator\nstep verify: operator\ndifferent weigh, verify\n' > procedure
 printf 'Ana: operator\n' > roster
-expect_exit 1 "$PROGRAM" procedure roster
+expect_exit 1 procedure roster
 expect_text out 'Branch 1: IMPOSSIBLE'
 
 printf 'Ben: operator\nCy: operator\n' >> roster
-expect_exit 0 "$PROGRAM" procedure roster
+expect_exit 0 procedure roster
 expect_text out 'All clear.'
 
-expect_exit 2 "$PROGRAM" procedure missing
+expect_exit 2 procedure missing
 expect_text err 'no such file or folder'
 
-expect_exit 0 "$PROGRAM" --help
+expect_exit 0 --help
 expect_text out usage
