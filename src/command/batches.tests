@@ -116,6 +116,16 @@ test "a batch with nothing left to sign or choose is complete" with scenarios {
   })
 }
 
+test "a byte-order mark, CR LF, a spare none and a repeated absence are accepted" with scenarios {
+  procedure = "\u{feff}{weighing};".replace(";", "\r\n")
+  people = "\u{feff}Ana: operator\r\nBen: none, operator\r\nCy: operator\r\n"
+  batch = "\u{feff}signed weigh: Ana\r\naway Cy\r\naway cy\r\n"
+  with_tool(() => {
+    expect advice_on(procedure, people, batch)
+      == printed(0, "Next: step verify\n  Ben: safe\nThe batch is safe.")
+  })
+}
+
 test "a mistake in a batch is reported with its file and line" with scenarios {
   result = "choice result;option passes;option fails;step retest: analyst;end"
   procedure = "step assay: analyst;{result};step release: QP"

@@ -4,22 +4,25 @@ import ../department { Department }
 import ../expected { check_report }
 import ../main { check, check_drawn, printed, ring_of, three_operators, two_operators, with_tool }
 
+const undecided_report = """
+  Branch 1: UNDECIDED
+    The search for an assignment gave up.
+
+  Summary: 0 of 1 branch can be staffed, 1 undecided
+    Some searches gave up. A higher --effort may settle them.
+  No problem was found, but that isn't an all-clear.
+  """
+
 test "a search that gives up is neither impossible nor all clear" with scenarios {
   with_tool(() => {
-    expect check(ring_of(4), two_operators, "--effort 0") == printed(4, """
-      Branch 1: UNDECIDED
-        The search for an assignment gave up.
-
-      Summary: 0 of 1 branch can be staffed, 1 undecided
-        Some searches gave up. A higher --effort may settle them.
-      No problem was found, but that isn't an all-clear.
-      """)
+    expect check(ring_of(4), two_operators, "--effort 0") == printed(4, undecided_report)
   })
 }
 
 test "the last --effort is the one that counts" with scenarios {
   with_tool(() => {
-    expect check(ring_of(4), two_operators, "--effort 9 --effort 0").exit_code == 4
+    expect check(ring_of(4), two_operators, "--effort {each(9, 500)} --effort 0")
+      == printed(4, undecided_report)
     expect check(ring_of(4), two_operators, "--effort 0 --effort 9").exit_code == 3
   })
 }

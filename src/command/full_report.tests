@@ -53,10 +53,55 @@ test "a step that nobody is qualified for is singled out" with scenarios {
   })
 }
 
+test "an empty roster can staff only a branch with no steps" with scenarios {
+  procedure = "choice spill;option no;option yes;step witness: anyone;end"
+  with_tool(() => {
+    expect check(procedure, "# Nobody is on nights yet.") == printed(1, """
+      Branch 1 (spill = no): can be staffed
+
+      Branch 2 (spill = yes): IMPOSSIBLE
+        No assignment can satisfy:
+          line 4: step witness: anyone (qualified: nobody)
+
+      Summary: 1 of 2 branches can be staffed, 1 impossible
+      This roster can't staff the procedure.
+      """)
+  })
+}
+
 test "steps on exclusive branches never constrain each other" with scenarios {
   procedure = "choice c;option 1;step a: x;option 2;step b: y;end;same a, b;different a, b"
   with_tool(() => {
     expect check(procedure, "Ana: x;Ben: x;Cy: y;Di: y").exit_code == 0
+  })
+}
+
+test "steps that are tied to a third needn't share a signer without it" with scenarios {
+  result = "choice result;option passes;option fails;step rework: anyone;end"
+  procedure = "step fill: aseptic;{result};step seal: sealer;same rework: fill, seal"
+  with_tool(() => {
+    expect check(procedure, "Ana: aseptic;Ben: sealer") == printed(1, """
+      Branch 1 (result = passes): can be staffed
+        For example:
+          fill  Ana
+          seal  Ben
+        Absences that would stop work:
+          Without Ana, nobody is qualified for "fill".
+          Without Ben, nobody is qualified for "seal".
+
+      Branch 2 (result = fails): IMPOSSIBLE
+        No assignment can satisfy:
+          line 1: step fill: aseptic (qualified: Ana)
+          line 5: step rework: anyone (qualified: Ana, Ben)
+          line 7: step seal: sealer (qualified: Ben)
+          line 8: same rework: fill, seal
+
+      Summary: 1 of 2 branches can be staffed, 1 impossible
+        Indispensable:
+          Ana  on 1 branch
+          Ben  on 1 branch
+      This roster can't staff the procedure.
+      """)
   })
 }
 
@@ -129,6 +174,27 @@ test "signatures that are only harmful together are reported" with scenarios {
     hurried = check(procedure, "Ana: none;Ben: QP;Cy: QP", "--effort 0")
     expect hurried.stdout.contains(`The search for signatures that block "release" gave up.`)
     expect hurried.exit_code == 4
+  })
+}
+
+test "a combination can take three signatures" with scenarios {
+  steps = "step weigh: operator;step assay: analyst;step review: QA;step release: QP"
+  people = "Ana: operator;Ben: analyst;Cy: QA;Di: operator, QP;Ed: analyst, QP;Flo: QA, QP"
+  with_tool(() => {
+    expect check("{steps};different release: weigh, assay, review", people) == printed(3, """
+      Branch 1: can be staffed
+        For example:
+          weigh    Ana
+          assay    Ben
+          review   Cy
+          release  Di
+        Combinations that would leave a batch stuck, for example:
+          If Di signs "weigh", Ed signs "assay" and Flo signs "review", nobody is left for "release".
+
+      Summary: 1 of 1 branch can be staffed
+        Risky combinations of signatures on 1 branch.
+      A batch could get stuck.
+      """)
   })
 }
 

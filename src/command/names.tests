@@ -132,6 +132,8 @@ test "one person under two spellings can't verify their own work" with scenarios
   with_tool(() => {
     expect check(weighing, "{name}: operator;{respelled}: operator;Ben: operator")
       == refused("roster:2: {respelled} is already listed on line 1")
+    expect check(weighing, "{name}: operator;Ben: operator;{respelled}: operator")
+      == refused("roster:3: {respelled} is already listed on line 1")
   })
 }
 

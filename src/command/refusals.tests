@@ -18,6 +18,15 @@ test "a mistake is reported with its file and line" with scenarios {
   })
 }
 
+test "a restriction in an option is refused if neither step is in that option" with scenarios {
+  choice = "choice lot;option small;option large;different weigh, verify;end"
+  advice = `neither "weigh" nor "verify" is in this option, so move this line out of it`
+  with_tool(() => {
+    expect check("step weigh: operator;step verify: operator;{choice}", two_operators)
+      == refused("procedure:6: {advice}")
+  })
+}
+
 test "a # after other text is refused in either file" with scenarios {
   steps = "step weigh: operator;step verify: operator;step release: operator"
   with_tool(() => {
@@ -54,6 +63,15 @@ test "a qualification isn't cut short at a #" with scenarios {
     expect check("step weigh: press", "A: press;#12: press")
       == refused(`roster:2: a name can't have a "#", and a comment here can't begin with a number`)
     expect check("step weigh: press 2", "A: press 1;B: press 1").exit_code == 1
+  })
+}
+
+test "a direction mark is refused, except in a comment" with scenarios {
+  mark = each("\u{200e}", "\u{200f}")
+  with_tool(() => {
+    expect check("step weigh: operator", "Ana: operator;{mark}Ben: operator")
+      == refused("roster:2: this line has a control character")
+    expect check("step weigh: operator", "# {mark}Days;{two_operators}").exit_code == 0
   })
 }
 
