@@ -3,10 +3,10 @@
 // There can be far too many to list, so this looks for one way to block each step. It needn't try
 // every history, since only the steps that share a restriction with that one can block it.
 import bitset { BitSet }
+import ./groups { Groups, are_groups_of }
 import ./procedure { StepId }
 import ./reserve { has_reserve, has_reserve_by_count, keeps_a_reserve, signs_any, uses_up }
 import ./roster { PersonId }
-import ./search { Groups, are_groups_of }
 import ./solver { Budget }
 import ./staffing {
   Plan, Question, Signature, Staffing, can_go_on, is_qualified, is_valid, may_sign, signer,

@@ -1,10 +1,10 @@
 // Whether a batch can be finished on one branch, and if it can't, where it stops.
 import bitset { BitSet }
 import ./batch { Batch, narrow }
+import ./groups { Link }
 import ./procedure { StepId }
 import ./prospects { can_finish, finishes, stops_at }
 import ./puzzle { Puzzle, solves }
-import ./search { Link }
 import ./staffing { Plan, Question, Staffing }
 
 pub type Answer = yes | no | undecided

@@ -1,8 +1,9 @@
 // Keeps the signatures that are known to be part of some staffing, which saves a search for each.
 import bitset { BitSet }
+import ./groups { Groups, are_groups_of, follows }
 import ./procedure { StepId }
 import ./roster { PersonId }
-import ./search { Groups, are_groups_of, follows, offers_only_qualified, openings_for }
+import ./search { offers_only_qualified, openings_for }
 import ./solver { Openings, fills, separates }
 import ./staffing {
   Plan, Question, Signature, Staffing, has_qualified_signers, is_valid, keeps_restrictions, signer,

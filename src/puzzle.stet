@@ -1,5 +1,5 @@
 // Openings to fill and the links between them, apart from the procedure that they came from.
-import ./search { Groups, Link, follows, keeps_links }
+import ./groups { Groups, Link, follows, keeps_links }
 import ./solver { Budget, Openings, Outcome, fills }
 import ./staffing { Staffing }
 

@@ -5,10 +5,10 @@
 // shown that there's a reserve. False shows nothing, and leaves it to the guesses.
 import bitset { BitSet }
 import ./combinations { Attack, Team }
+import ./groups { Groups, links_among }
 import ./procedure { StepId }
 import ./puzzle { Puzzle, solves }
 import ./roster { PersonId }
-import ./search { Groups, links_among }
 import ./shortage { crowded_part }
 import ./solver { Openings, fills, separates }
 import ./staffing {

@@ -2,11 +2,11 @@
 import ./batch { Batch }
 import ./branches { Branch }
 import ./finishing { is_finished_by, left_to_sign }
+import ./groups { Link }
 import ./procedure { Procedure, StepId }
 import ./prospects { assignee, serves, turn_of }
 import ./puzzle { Puzzle, solves }
 import ./roster { PersonId }
-import ./search { Link }
 import ./staffing { Plan, Staffing, signer }
 
 // A step, with the options at the choices before it. Branches that haven't parted yet have the same
