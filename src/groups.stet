@@ -1,8 +1,8 @@
-// The links between steps, and the groups of steps that they tie to one signer.
+// Groups the steps whose links tie them to one signer, and has the solver fill those groups.
 import bitset { BitSet }
 import graph { UnionFind }
 import ./procedure { Relation, Restriction, StepId }
-import ./solver { separates }
+import ./solver { Budget, Openings, Outcome, fills, separates }
 import ./staffing { Plan, Question, Staffing, is_valid, signer }
 
 // A restriction that applies, without the line that it came from.
@@ -138,8 +138,43 @@ pub fn Groups.linking(count: Size, links: [Link]) -> Groups {
   Groups { leaders, rivals }
 }
 
+pub spec fn picks_candidates(
+  staffing: Staffing,
+  steps: [StepId],
+  candidates_for: pure fn(StepId) -> BitSet,
+) -> Bool {
+  every step in steps {
+    if candidates_for(step) returns people { people.has(signer(staffing, step)) }
+  }
+}
+
+// This is the one way into the solver, which only keeps rivals apart. So it's given an opening for
+// each group, and each step then gets its group's signer.
+pub fn Groups.solve(
+  self,
+  steps: [StepId],
+  candidates_for: pure fn(StepId) -> BitSet,
+  edit budget: Budget,
+) -> Outcome {
+  claim if result is :impossible {
+    every staffing: Staffing {
+      not (follows(@leaders, staffing)
+        and separates(@rivals, staffing)
+        and picks_candidates(staffing, steps, candidates_for))
+    }
+  }
+
+  if @has_inner_rivals() { return :impossible }
+
+  match solver.solve(@rivals, @openings_for(steps, candidates_for), edit budget) {
+    :found(by_leader) => :found(Map.of(steps, step => (step, by_leader[@leaders[step]])))
+    :impossible => :impossible
+    :undecided => :undecided
+  }
+}
+
 // Whether two steps need both the same signer and different ones.
-pub fn Groups.has_inner_rivals(self) -> Bool {
+fn Groups.has_inner_rivals(self) -> Bool {
   claim if result {
     every staffing: Staffing { not separates(@rivals, staffing) }
   }
@@ -149,4 +184,33 @@ pub fn Groups.has_inner_rivals(self) -> Bool {
   }
 
   false
+}
+
+// A group's candidates are those who could sign all of its steps.
+pub fn Groups.openings_for(
+  self,
+  steps: [StepId],
+  candidates_for: pure fn(StepId) -> BitSet,
+) -> Openings {
+  claim every staffing: Staffing {
+    if follows(@leaders, staffing) and picks_candidates(staffing, steps, candidates_for) {
+      fills(result, staffing)
+    }
+  }
+
+  claim every step in steps {
+    step < @leaders.size
+      and result.get(@leaders[step]) is some(shared)
+      and candidates_for(step).has_all(shared)
+  }
+
+  var openings: Openings = Map()
+  openings.reserve(steps.size)
+  for step in steps {
+    var shared = candidates_for(step)
+    if openings.get(@leaders[step]) is some(earlier) { shared.retain_all(earlier) }
+    openings[@leaders[step]] = shared
+  }
+
+  openings
 }

@@ -3,10 +3,10 @@ import bitset { BitSet }
 import ./groups { Groups, are_groups_of, follows }
 import ./procedure { StepId }
 import ./roster { PersonId }
-import ./search { offers_only_qualified, openings_for }
 import ./solver { Openings, fills, separates }
 import ./staffing {
-  Plan, Question, Signature, Staffing, has_qualified_signers, is_valid, keeps_restrictions, signer,
+  Plan, Question, Signature, Staffing, has_qualified_signers, is_qualified, is_valid,
+  keeps_restrictions, signer,
 }
 import ./traps { is_harmless }
 
@@ -17,6 +17,20 @@ pub spec fn knows(harmless: Harmless, signature: Signature) -> Bool {
   harmless.groups.leaders.get(signature.step) is some(leader)
     and harmless.signers.get(leader) is some(people)
     and people.has(signature.person)
+}
+
+// Each step's group has an opening, whose candidates are all qualified for that step.
+spec fn offers_only_qualified(
+  openings: Openings,
+  plan: Plan,
+  steps: [StepId],
+  leaders: [StepId],
+) -> Bool {
+  every step in steps {
+    step < leaders.size and openings.get(leaders[step]) is some(candidates) and every person: Int {
+      if candidates.has(person) { is_qualified(plan.procedure, plan.people, step, person) }
+    }
+  }
 }
 
 // It was made for these steps.
@@ -41,7 +55,7 @@ pub fn Harmless.new(plan: Plan, steps: [StepId]) -> Harmless {
   claim is_sound(result, plan, steps)
 
   groups = Groups.of(plan, Question { steps })
-  openings = openings_for(plan, Question { steps }, groups.leaders)
+  openings = groups.openings_for(steps, step => copy plan.qualified[step])
   Harmless { groups, openings, signers: List.filled(plan.procedure.steps.size, BitSet.new()) }
 }
 
