@@ -2,20 +2,21 @@
 import ./batch { Batch, Next, is_batch_of }
 import ./branches { is_reached }
 import ./input { InputError, Line, Name, key_of }
+import ./named_option { NamedOption }
 import ./procedure { Procedure, StepId }
 import ./roster { PersonId }
 import ./routes { is_properly_given }
 import ./staffing { Plan }
 
 // Which choice a "took" line means depends on the other options, so it's looked up at the end.
-data PendingOption { choice: Name, option: Name, line: Line }
+data TookLine { named: NamedOption, line: Line }
 
 type Reader {
   step_ids: Map<Text, StepId>,
   person_ids: Map<Text, PersonId>,
   batch: Batch,
   signed_on: Map<StepId, Line> = Map(),
-  pending: Map<Text, PendingOption> = Map(),
+  pending: Map<Text, TookLine> = Map(),
 }
 
 pub fn parse(source: Str, plan: Plan) -> Batch {
@@ -68,16 +69,12 @@ fn Reader.add_signature(edit self, line: Line, operands: Str) {
 
 fn Reader.add_option(edit self, procedure: Procedure, line: Line, operands: Str) {
   (before, some(after)) = operands.cut(':') else fail line.error("expected \"took CHOICE: OPTION\"")
-  given = PendingOption { choice: line.name(before), option: line.name(after), line }
-  named = procedure.choices.filter(choice => choice.name.key == given.choice.key)
-  if named.is_empty() { fail line.error("there's no choice \"{given.choice.text}\"") }
-  if not named.any(choice => choice.options.any(option => option.key == given.option.key)) {
-    fail given.unknown_option()
-  }
+  named = NamedOption { choice: line.name(before), option: line.name(after) }
+  if named.refusal(procedure) is some(message) { fail line.error(message) }
 
   // Choices that share a name are never on one branch, so no batch can give the name twice.
-  if @pending.put(given.choice.key, given) is some(earlier) {
-    fail given_twice(line, given.choice, earlier.line)
+  if @pending.put(named.choice.key, TookLine { named, line }) is some(earlier) {
+    fail given_twice(line, named.choice, earlier.line)
   }
 }
 
@@ -86,7 +83,7 @@ fn Reader.find_person(self, line: Line, name: Name) -> PersonId {
 }
 
 // An outer choice is listed before those inside it, so one pass finds each that's reached.
-fn options_taken(procedure: Procedure, pending: Map<Text, PendingOption>) -> List<Size?> {
+fn options_taken(procedure: Procedure, pending: Map<Text, TookLine>) -> List<Size?> {
   claim if succeeds {
     result.size == procedure.choices.size and is_properly_given(procedure, result)
   }
@@ -94,8 +91,8 @@ fn options_taken(procedure: Procedure, pending: Map<Text, PendingOption>) -> Lis
   var taken = List<Size?>(), used = Set<Text>()
   for choice in procedure.choices {
     if is_reached(choice.path, taken) and pending.get(choice.name.key) is some(given) {
-      option = choice.options.find_where(each => each.key == given.option.key)
-        else fail given.unknown_option()
+      option = choice.options.find_where(each => each.key == given.named.option.key)
+        else fail given.line.error(given.named.unknown_option())
 
       taken.push(option)
       used.add(choice.name.key)
@@ -105,7 +102,9 @@ fn options_taken(procedure: Procedure, pending: Map<Text, PendingOption>) -> Lis
   }
 
   for key, given in pending {
-    if not used.has(key) { fail inside_another_option(given.line, given.choice.text) }
+    if not used.has(key) {
+      fail inside_another_option(given.line, given.named.choice.text)
+    }
   }
 
   taken
@@ -119,10 +118,6 @@ fn skipped(procedure: Procedure, missing: Next, signed: StepId) -> Text? {
       "no option is given for the earlier choice \"{procedure.choices[id].name.text}\""
     :step(_) | :choice(_) => none
   }
-}
-
-fn PendingOption.unknown_option(self) -> InputError {
-  @line.error("the choice \"{@choice.text}\" has no option \"{@option.text}\"")
 }
 
 fn given_twice(line: Line, name: Name, earlier: Line) -> InputError {

@@ -10,6 +10,7 @@ import ./batch { Batch, is_batch_of }
 import ./batch_file
 import ./branches { Branch, is_branch }
 import ./input { InputError }
+import ./named_option { NamedOption }
 import ./parser
 import ./prospects { breaks_a_rule, is_complete, is_risky, is_safe, is_stuck }
 import ./report
@@ -18,7 +19,7 @@ import ./routes {
   RouteList, are_routes_before, has_number, is_route, names_no_choice_twice, precedes,
 }
 import ./safety { is_all_clear, is_safe_route }
-import ./selection { NamedOption, is_selected, takes_all }
+import ./selection { is_selected, takes_all }
 import ./staffing { Plan, Question, is_possible }
 import ./summary { Status, Summary, says_all_clear }
 import ./verdict

@@ -2,10 +2,8 @@
 import unicode
 import ./branches { Branch, is_branch }
 import ./input { Name, key_of }
+import ./named_option { NamedOption }
 import ./procedure { Procedure }
-
-// It goes by name, since exclusive choices may share one.
-pub data NamedOption { choice: Name, option: Name }
 
 pub data SelectionError { message: Text }
 
@@ -26,16 +24,16 @@ pub spec fn takes_all(procedure: Procedure, route: [Size?], only: [NamedOption])
 pub fn is_selected(procedure: Procedure, only: [NamedOption], branch: Branch) -> Bool {
   claim result == takes_all(procedure, branch.options, only)
 
-  only.all(wanted => wanted.is_taken(procedure, branch))
+  only.all(wanted => is_taken(procedure, wanted, branch))
 }
 
-fn NamedOption.is_taken(self, procedure: Procedure, branch: Branch) -> Bool {
-  claim result == takes(procedure, branch.options, self)
+fn is_taken(procedure: Procedure, wanted: NamedOption, branch: Branch) -> Bool {
+  claim result == takes(procedure, branch.options, wanted)
 
   for id, choice in procedure.choices {
     if branch.options[id] is some(option)
-        and choice.name.key == @choice.key
-        and choice.options[option].key == @option.key {
+        and choice.name.key == wanted.choice.key
+        and choice.options[option].key == wanted.option.key {
       return true
     }
   }
@@ -52,7 +50,7 @@ pub fn parse(values: [Text], procedure: Procedure) -> List<NamedOption> {
     }
   }
 
-  only = values.map(value => find_option(value, procedure))
+  only = values.map(value => parse_value(value, procedure))
   var branch = Branch.first(procedure)
   while not is_selected(procedure, only, branch) {
     branch = branch.next(procedure) else fail never_together(only)
@@ -61,23 +59,16 @@ pub fn parse(values: [Text], procedure: Procedure) -> List<NamedOption> {
   only
 }
 
-fn find_option(value: Str, procedure: Procedure) -> NamedOption {
+fn parse_value(value: Str, procedure: Procedure) -> NamedOption {
   names = value.split(':').map(part => Name { text: unicode.trim(part), key: key_of(part) })
   if names.size != 2 or names.any(name => name.key.is_empty()) {
     fail SelectionError { message: "expected \"CHOICE: OPTION\", but got \"{value}\"" }
   }
 
-  (choice, option) = (names[0], names[1])
-  named = procedure.choices.filter(each => each.name.key == choice.key)
-  if named.is_empty() {
-    fail SelectionError { message: "there's no choice \"{choice.text}\"" }
-  }
+  wanted = NamedOption { choice: names[0], option: names[1] }
+  if wanted.refusal(procedure) is some(message) { fail SelectionError { message } }
 
-  if not named.any(each => each.options.any(name => name.key == option.key)) {
-    fail SelectionError { message: "the choice \"{choice.text}\" has no option \"{option.text}\"" }
-  }
-
-  NamedOption { choice, option }
+  wanted
 }
 
 fn never_together(only: [NamedOption]) -> SelectionError {
