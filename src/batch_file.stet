@@ -1,7 +1,7 @@
 // Reads a batch. README.md describes the format.
 import ./batch { Batch, Next, is_batch_of }
 import ./branches { is_reached }
-import ./input { InputError, Line, Name, key_of }
+import ./input { InputError, Line, Name }
 import ./named_option { NamedOption }
 import ./procedure { Procedure, StepId }
 import ./roster { PersonId }
@@ -32,7 +32,7 @@ pub fn parse(source: Str, plan: Plan) -> Batch {
     (step, line) = (procedure.steps[id], reader.signed_on[id])
     if not is_reached(step.path, batch.taken) { fail inside_another_option(line, step.name) }
     if next is some(missing) and skipped(procedure, missing, id) is some(reason) {
-      fail line.error("\"{step.name}\" is signed, but {reason}")
+      fail line.error("\"{step.name.text}\" is signed, but {reason}")
     }
   }
 
@@ -41,8 +41,8 @@ pub fn parse(source: Str, plan: Plan) -> Batch {
 
 fn Reader.new(plan: Plan) -> Reader {
   var step_ids = Map<Text, StepId>(), person_ids = Map<Text, PersonId>()
-  for id, step in plan.procedure.steps { step_ids[key_of(step.name)] = id }
-  for id, person in plan.people { person_ids[key_of(person.name)] = id }
+  for id, step in plan.procedure.steps { step_ids[step.name.key] = id }
+  for id, person in plan.people { person_ids[person.name.key] = id }
   Reader { step_ids, person_ids, batch: Batch.new(plan.procedure) }
 }
 
@@ -102,9 +102,7 @@ fn options_taken(procedure: Procedure, pending: Map<Text, TookLine>) -> List<Siz
   }
 
   for key, given in pending {
-    if not used.has(key) {
-      fail inside_another_option(given.line, given.named.choice.text)
-    }
+    if not used.has(key) { fail inside_another_option(given.line, given.named.choice) }
   }
 
   taken
@@ -113,7 +111,7 @@ fn options_taken(procedure: Procedure, pending: Map<Text, TookLine>) -> List<Siz
 // Says what's missing, if it comes before the step that's signed.
 fn skipped(procedure: Procedure, missing: Next, signed: StepId) -> Text? {
   match missing {
-    :step(id) if id < signed => "the earlier step \"{procedure.steps[id].name}\" isn't"
+    :step(id) if id < signed => "the earlier step \"{procedure.steps[id].name.text}\" isn't"
     :choice(id) if id < procedure.steps[signed].choices_before =>
       "no option is given for the earlier choice \"{procedure.choices[id].name.text}\""
     :step(_) | :choice(_) => none
@@ -124,6 +122,6 @@ fn given_twice(line: Line, name: Name, earlier: Line) -> InputError {
   line.error("\"{name.text}\" is already given on line {earlier.number}")
 }
 
-fn inside_another_option(line: Line, name: Str) -> InputError {
-  line.error("\"{name}\" is inside an option that isn't given as taken")
+fn inside_another_option(line: Line, name: Name) -> InputError {
+  line.error("\"{name.text}\" is inside an option that isn't given as taken")
 }

@@ -5,7 +5,7 @@ fn branches_of(source: Str) -> List<Text> {
   procedure = parser.parse(source.replace(";", "\n"))
   var branch = Branch.first(procedure), found = List<Text>()
   loop {
-    names = branch.steps.map(id => procedure.steps[id].name).join(" ")
+    names = branch.steps.map(id => procedure.steps[id].name.text).join(" ")
     found.push("{branch.decisions(procedure).join(", ")}: {names}")
     branch = branch.next(procedure) else return found
   }

@@ -94,7 +94,7 @@ fn Parser.add_step(edit self, line: Line, operands: Str) {
   }
 
   path = @path_to(line)
-  @steps.push(Step { name: name.text, needs, path, choices_before: @choices.size, line })
+  @steps.push(Step { name, needs, path, choices_before: @choices.size, line })
 }
 
 fn Parser.open_choice(edit self, line: Line, name: Name) {
@@ -132,12 +132,12 @@ fn Parser.resolve(self, pending: PendingRestriction) -> List<Restriction> {
   line = pending.line
   @pairs_in(line, pending.operands).map(((first, second)) => {
     (a, b) = (@steps[first], @steps[second])
-    if first == second { fail line.error("\"{a.name}\" is named twice") }
+    if first == second { fail line.error("\"{a.name.text}\" is named twice") }
 
     // It would be unclear whether such a restriction also holds when another option is taken.
     if pending.path.last() is some(option) and not a.path.has(option) and not b.path.has(option) {
       fail line.error(
-        "neither \"{a.name}\" nor \"{b.name}\" is in this option, so move this line out of it"
+        "neither \"{a.name.text}\" nor \"{b.name.text}\" is in this option, so move this line out of it"
       )
     }
 

@@ -28,7 +28,7 @@ fn refusal(source: Str) -> Text { refusal_of(() => parse(source.replace(";", "\n
 
 test "steps keep their order, their needs and the options that lead to them" {
   steps = parse(sample).steps
-  expect steps.map(step => "{step.name}: {step.needs.join("+")}")
+  expect steps.map(step => "{step.name.text}: {step.needs.join("+")}")
     == ["weigh: operator+balance", "check: ", "release: qp", "retest: analyst"]
   expect steps[1].path.is_empty()
   expect steps[3].path == [Decision { choice: 0, option: 1 }, Decision { choice: 1, option: 0 }]

@@ -11,7 +11,7 @@ pub data Decision { choice: Size, option: Size }
 // decisions that lead here, from the outermost in. `choices_before` counts the choices that begin
 // above the step, on any branch.
 pub data Step {
-  name: Text,
+  name: Name,
   needs: List<Text>,
   path: List<Decision>,
   choices_before: Size,

@@ -1,12 +1,12 @@
 // The people who can sign, and what each is qualified for.
 import unicode
-import ./input { key_of }
+import ./input { Name, key_of }
 
 // A position in the roster.
 pub type PersonId = Size
 
 // `qualifications` holds the keys of their names.
-pub data Person { name: Text, qualifications: Set<Text> }
+pub data Person { name: Name, qualifications: Set<Text> }
 
 // The word for having no qualification, which is never one itself.
 pub const no_qualification = "none"
@@ -37,7 +37,7 @@ pub fn parse(source: Str) -> List<Person> {
     }
 
     held = line.names(after).map(each => each.key).filter(key => key != no_qualification)
-    people.push(Person { name: name.text, qualifications: Set.of(held) })
+    people.push(Person { name, qualifications: Set.of(held) })
   }
 
   people

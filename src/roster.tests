@@ -3,11 +3,13 @@ import ./samples { one_of, refusal_of }
 
 fn refusal(source: Str) -> Text { refusal_of(() => parse(source)) }
 
+fn person(name: Str, held: List<Text>) -> Person {
+  Person { name: Name { text: name, key: key_of(name) }, qualifications: Set.of(held) }
+}
+
 test "a roster lists people and their qualifications" {
-  expect parse("Ana Silva: Operator, line  lead\n# still in training\nBen:  none") == [
-    Person { name: "Ana Silva", qualifications: Set.of(["operator", "line lead"]) },
-    Person { name: "Ben", qualifications: Set() },
-  ]
+  expect parse("Ana Silva: Operator, line  lead\n# still in training\nBen:  none")
+    == [person("Ana Silva", ["operator", "line lead"]), person("Ben", [])]
 }
 
 test "nobody can be listed twice, however the name is spelled" {
@@ -68,11 +70,11 @@ test "a roster is its people, unless a heading or a mark has it refused" (seed: 
       2 => source.add("# {name}:{one_of("| a", edit rng)}\n")
       3 => {
         source.add("{name}: {one_of("none|None|NONE", edit rng)}\n")
-        people.push(Person { name: unicode.trim(name), qualifications: Set() })
+        people.push(person(unicode.trim(name), []))
       }
       else => {
         source.add("{name}: {one_of("a|A|none, a", edit rng)}\n")
-        people.push(Person { name: unicode.trim(name), qualifications: Set.of(["a"]) })
+        people.push(person(unicode.trim(name), ["a"]))
       }
     }
   }

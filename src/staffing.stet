@@ -139,5 +139,5 @@ pub fn Plan.accepts(self, question: Question, staffing: Staffing) -> Bool {
     })
 }
 
-pub fn Plan.step_name(self, step: StepId) -> Str { @procedure.steps[step].name }
-pub fn Plan.person_name(self, person: PersonId) -> Str { @people[person].name }
+pub fn Plan.step_name(self, step: StepId) -> Str { @procedure.steps[step].name.text }
+pub fn Plan.person_name(self, person: PersonId) -> Str { @people[person].name.text }
