@@ -1,5 +1,5 @@
 // Everything that's found out about a batch that's under way.
-import ./batch { Batch, Next, is_batch_of, is_due, is_undecided }
+import ./batch { Batch, Next, is_batch_of, is_due, is_unchosen }
 import ./branches { Branch, are_open_branches, is_open, open_branches }
 import ./finishing { first_blocked, try_to_finish }
 import ./input { Line }
@@ -107,7 +107,7 @@ pub fn advise(plan: Plan, batch: Batch, effort: Size) -> Advice {
       :step(step) =>
         is_due(plan.procedure, batch, step) and are_signatures(found.moves, plan, batch, step)
       :choice(id) =>
-        is_undecided(plan.procedure, batch, id) and are_options(found.moves, plan, batch, id)
+        is_unchosen(plan.procedure, batch, id) and are_options(found.moves, plan, batch, id)
     }
   }
 
@@ -182,7 +182,7 @@ fn signature_moves(
 }
 
 fn option_moves(plan: Plan, batch: Batch, choice: Size, effort: Size) -> List<Move> {
-  proved require is_batch_of(plan.procedure, batch) and is_undecided(plan.procedure, batch, choice)
+  proved require is_batch_of(plan.procedure, batch) and is_unchosen(plan.procedure, batch, choice)
   claim are_options(result, plan, batch, choice)
   claim if is_safe(plan, batch) {
     every move in result { move.outlook is :safe | :undecided }

@@ -22,8 +22,8 @@ pub spec fn is_batch_of(procedure: Procedure, batch: Batch) -> Bool {
     }
 }
 
-// The options taken lead to this choice, and it isn't given.
-pub spec fn is_undecided(procedure: Procedure, batch: Batch, id: Int) -> Bool {
+// The options taken lead to this choice, and none of its options is given.
+pub spec fn is_unchosen(procedure: Procedure, batch: Batch, id: Int) -> Bool {
   0 <= id < min(procedure.choices.size, batch.taken.size)
     and batch.taken[id] is none
     and leads_to(batch.taken[..id], procedure.choices[id].path)
@@ -39,7 +39,7 @@ pub spec fn is_unsigned(procedure: Procedure, batch: Batch, id: StepId) -> Bool 
 // The step is still to sign, and no choice has to be made first.
 pub spec fn is_due(procedure: Procedure, batch: Batch, step: StepId) -> Bool {
   is_unsigned(procedure, batch, step) and every id in 0..procedure.steps[step].choices_before {
-    not is_undecided(procedure, batch, id)
+    not is_unchosen(procedure, batch, id)
   }
 }
 
@@ -66,10 +66,10 @@ pub fn Batch.taking(self, choice: Size, option: Size) -> Batch {
 // The first step or choice on the batch's route that isn't given. Returns none if it's complete.
 pub fn Batch.next(self, procedure: Procedure) -> Next? {
   claim if result is some(:step(id)) { is_due(procedure, self, id) }
-  claim if result is some(:choice(id)) { is_undecided(procedure, self, id) }
+  claim if result is some(:choice(id)) { is_unchosen(procedure, self, id) }
   claim if result is none {
     (every id in 0..procedure.steps.size { not is_unsigned(procedure, self, id) })
-      and every id in 0..procedure.choices.size { not is_undecided(procedure, self, id) }
+      and every id in 0..procedure.choices.size { not is_unchosen(procedure, self, id) }
   }
 
   choice = @next_choice(procedure)
@@ -84,10 +84,8 @@ pub fn Batch.next(self, procedure: Procedure) -> Next? {
 }
 
 fn Batch.next_choice(self, procedure: Procedure) -> Size? {
-  claim if result is some(id) { is_undecided(procedure, self, id) }
-  claim every id in 0..(result else procedure.choices.size) {
-    not is_undecided(procedure, self, id)
-  }
+  claim if result is some(id) { is_unchosen(procedure, self, id) }
+  claim every id in 0..(result else procedure.choices.size) { not is_unchosen(procedure, self, id) }
 
   for id, choice in procedure.choices {
     if @taken[id] is none and is_reached(choice.path, @taken[..id]) { return id }

@@ -1,4 +1,4 @@
-// What the roster and the procedure have in common: lines, comments and names.
+// What procedures, rosters and batch files have in common: lines, comments and names.
 import unicode
 
 // A line of input, without the space around it.

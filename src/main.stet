@@ -18,12 +18,12 @@ import ./roster
 import ./routes {
   RouteList, are_routes_before, has_number, is_route, names_no_choice_twice, precedes,
 }
-import ./safety { is_all_clear, is_safe_route }
+import ./safety { is_all_clear, is_clear_route }
 import ./selection { is_selected, takes_all }
 import ./staffing { Plan, Question, is_possible }
 import ./summary { Status, Summary, says_all_clear }
 import ./verdict
-import ./wording { Conclusion, conclusion_of }
+import ./advice_text { Conclusion, conclusion_of }
 
 // Checks that a roster can staff each branch of an approval procedure.
 data Options {
@@ -67,7 +67,7 @@ fn are_hidden_branches_clear(plan: Plan, only: [NamedOption], effort: Size) -> B
   claim if result {
     every route: List<Size?> {
       if is_route(plan.procedure, route) and not takes_all(plan.procedure, route, only) {
-        is_safe_route(plan, route)
+        is_clear_route(plan, route)
       }
     }
   }
@@ -80,7 +80,7 @@ fn are_hidden_branches_clear(plan: Plan, only: [NamedOption], effort: Size) -> B
       if is_route(plan.procedure, route)
           and precedes(route, branch.options)
           and not takes_all(plan.procedure, route, only) {
-        is_safe_route(plan, route)
+        is_clear_route(plan, route)
       }
     }
 
@@ -146,7 +146,7 @@ fn print_report(plan: Plan, only: [NamedOption], effort: Size) -> Status {
         if is_route(plan.procedure, route)
             and precedes(route, branch.options)
             and takes_all(plan.procedure, route, only) {
-          is_safe_route(plan, route)
+          is_clear_route(plan, route)
         }
       }
     }
@@ -191,7 +191,7 @@ fn print_advice(plan: Plan, batch: Batch, effort: Size) -> Conclusion {
   }
 
   found = advise(plan, batch, effort)
-  io.write_stdout(wording.describe(plan, batch, found))
+  io.write_stdout(advice_text.describe(plan, batch, found))
   conclusion_of(found)
 }
 

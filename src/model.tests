@@ -1,5 +1,5 @@
 // Small random procedures, and a model that answers by trying everything. It's written from
-// SPEC.md and NOTES.md, and uses the program only to hand it the same procedure as text.
+// SPEC.md and README.md, and uses the program only to hand it the same procedure as text.
 import random
 import ./samples { plan_of }
 import ./staffing { Plan, Signature }

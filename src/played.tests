@@ -1,5 +1,5 @@
 // Random batches in a drawn department, and the advice that playing every move gives. It's written
-// from the ticket and README.md, and nothing here uses the program.
+// from README.md and NOTES.md, and nothing here uses the program.
 import random
 import ./department { Department, Route, numbers_below }
 

@@ -1,5 +1,5 @@
 // How a batch's prospects change as it's signed, and as its options are taken.
-import ./batch { Batch, is_batch_of, is_due, is_undecided, is_unsigned }
+import ./batch { Batch, is_batch_of, is_due, is_unchosen, is_unsigned }
 import ./branches { Branch, is_open }
 import ./procedure { Procedure, StepId }
 import ./prospects {
@@ -146,7 +146,7 @@ pub proof fn signing_never_helps(
 pub proof fn nothing_left_is_complete(plan: Plan, batch: Batch, branch: Branch) {
   require is_batch_of(plan.procedure, batch) and is_open(plan.procedure, batch.taken, branch)
   require every id in 0..plan.procedure.steps.size { not is_unsigned(plan.procedure, batch, id) }
-  require every id in 0..plan.procedure.choices.size { not is_undecided(plan.procedure, batch, id) }
+  require every id in 0..plan.procedure.choices.size { not is_unchosen(plan.procedure, batch, id) }
   claim breaks_a_rule(plan, batch) or is_complete(plan, batch)
 
   follows_options_taken(plan.procedure, batch, branch.options, batch.taken.size)
@@ -176,7 +176,7 @@ proof fn follows_options_taken(procedure: Procedure, batch: Batch, route: [Size?
   require is_batch_of(procedure, batch)
     and is_route(procedure, route)
     and agrees_with(route, batch.taken)
-  require count <= route.size and every id in 0..count { not is_undecided(procedure, batch, id) }
+  require count <= route.size and every id in 0..count { not is_unchosen(procedure, batch, id) }
   claim route[..count] == batch.taken[..count]
 
   if count > 0 { follows_options_taken(procedure, batch, route, count - 1) }

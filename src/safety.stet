@@ -1,5 +1,8 @@
 // What an all-clear promises. It's stated in terms of batches, and not of what the searches look
 // for.
+//
+// "Clear" means that any permitted signers will do. That's more than "safe" in prospects.stet,
+// where a batch's signers may have to be picked with care.
 import ./absences { can_do_without }
 import ./procedure { StepId }
 import ./routes { are_steps_of, is_route }
@@ -19,22 +22,22 @@ pub spec fn never_gets_stuck(plan: Plan, steps: [StepId]) -> Bool {
 }
 
 // The steps can be staffed, even with any one person away, and no batch can get stuck on them.
-pub spec fn is_safe(plan: Plan, steps: [StepId]) -> Bool {
+pub spec fn is_clear(plan: Plan, steps: [StepId]) -> Bool {
   is_possible(plan, Question { steps })
     and (every person in 0..plan.people.size { can_do_without(plan, steps, person) })
     and never_gets_stuck(plan, steps)
 }
 
-pub spec fn is_safe_route(plan: Plan, route: [Size?]) -> Bool {
+pub spec fn is_clear_route(plan: Plan, route: [Size?]) -> Bool {
   any steps: List<StepId> {
-    are_steps_of(plan.procedure, route, steps) and is_safe(plan, steps)
+    are_steps_of(plan.procedure, route, steps) and is_clear(plan, steps)
   }
 }
 
-// It's safe whichever way a batch goes.
+// It's clear whichever way a batch goes.
 pub spec fn is_all_clear(plan: Plan) -> Bool {
   every route: List<Size?> {
-    if is_route(plan.procedure, route) { is_safe_route(plan, route) }
+    if is_route(plan.procedure, route) { is_clear_route(plan, route) }
   }
 }
 

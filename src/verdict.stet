@@ -2,7 +2,7 @@
 import ./absences { Absences, find_absences, misses_nobody, names_nobody_wrongly }
 import ./conflict { find_conflict }
 import ./procedure { StepId }
-import ./safety { is_safe, nothing_listed_means_never_stuck }
+import ./safety { is_clear, nothing_listed_means_never_stuck }
 import ./search { search }
 import ./signatures {
   EarlySignatures, are_real, find_early_signatures, misses_no_dead_end, misses_no_signature,
@@ -58,7 +58,7 @@ pub fn judge(plan: Plan, steps: [StepId], effort: Size) -> Verdict {
 
   // So a verdict with nothing to report can be trusted.
   claim if result is :staffed(found) and not has_warnings(found) and is_fully_decided(found) {
-    is_safe(plan, steps)
+    is_clear(plan, steps)
   }
 
   var budget = Budget { tries: effort }
