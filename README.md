@@ -1,15 +1,26 @@
 # Enough people to sign
 
-Checks an approval procedure against a roster, before the procedure is adopted. For each branch it
-gives an example assignment or says why there's none. It also reports the people whose absence would
-stop work, and the permitted early signatures that would leave nobody eligible later. With
-`--batch FILE`, it says instead who should sign next on a batch that's under way.
+This command checks that a team has enough people to keep its rules on separation of duties. It's for
+whoever writes or staffs an approval procedure, such as a drug maker's quality department. There, each
+step in making a batch needs a qualified person's signature. Whoever performs a step often may not
+verify it, and some steps have to share a signer. Such rules can leave nobody who may sign.
+
+You give it the procedure, and a roster of the people and their qualifications. A procedure may have
+choices, such as whether a test passes, and each route through those choices is called a *branch*. For
+each branch, the report shows one way to assign the signers, or says why there's none. It also names
+the people whose absence would stop work, and the permitted early signatures that would leave nobody
+eligible later. So you can mend a procedure before you adopt it.
+
+A supervisor can also ask it who should sign next on [a batch that's under way](#a-batch-thats-under-way).
+
+## Checking a procedure
+Run these in the project's folder, to build the program and check the example:
 
     stet build
     tmp/main examples/tablets.procedure examples/day-shift.roster
 
-## An example
-The procedure:
+The first file is the procedure. Each step lists the qualifications that its signer needs, and the
+`same` and `different` lines say which steps must or mustn't share a signer.
 
 ```
 # Making and releasing one batch of tablets.
@@ -34,7 +45,7 @@ same compress, close record
 different release: verify weighing, close record
 ```
 
-The roster:
+The second file is the roster:
 
 ```
 Ana: operator, checker
@@ -44,7 +55,7 @@ Dev: analyst, investigator
 Elif: checker, QP
 ```
 
-The report:
+The command prints this report, and exits with code 1:
 
 ```
 Branch 1 (assay result = passes): can be staffed
@@ -77,13 +88,21 @@ Summary: 1 of 2 branches can be staffed, 1 impossible
 This roster can't staff the procedure.
 ```
 
+Dev is the only analyst, and may not investigate their own assay, so a batch that fails it could never
+be finished. If there's nothing to report on any branch, the last line is "All clear." and the exit code
+is 0. Read the [limits](#limits) before you rely on that.
+
 ## Writing the files
-Both are UTF-8 text. Indentation is ignored, and keywords are in lower case. A name may have spaces,
-but no comma, colon or `#`, and its case doesn't matter, by English or Turkish rules.
+The files are UTF-8 text. Indentation is ignored, and keywords are in lower case. A name may have
+spaces, but no comma, colon or `#`, and its case doesn't matter, by English or Turkish rules.
 
 A comment is a whole line that begins with `#`. It may be indented, and may hold another `#`. Any
 other line with a `#` is refused, so write `line B` for `line # B`. So is a line that begins with `#`
 and a digit, such as `#12: operator`.
+
+A control character is refused outside a comment, though a tab is just a space. That includes a
+left-to-right or right-to-left mark, which can't be seen, and may come along with a pasted name. If a
+line that looks right is refused for one, type it again.
 
 A roster has one line for each person, `NAME: QUALIFICATION, ...`, or `NAME: none` for someone with no
 qualification. A line with nothing after its colon is refused, and so is a person's name whose first
@@ -101,9 +120,8 @@ A procedure has these lines:
 | `same A: B, C, ...` | A's signer signs all of the others. On a branch without A, they needn't share one. |
 | `choice NAME`, `option NAME`, `end` | A batch takes exactly one of a choice's options. An option may be empty, or hold more choices. |
 
-A branch is one route through the choices, and a restriction holds between those of its steps that
-are on the branch. The full report checks and prints every branch, so each further choice in a row
-at least doubles its time and its length.
+A restriction holds between those of its steps that are on the branch. The full report checks and
+prints every branch, so each further choice in a row at least doubles its time and its length.
 
 Two choices may share a name only if they're under different options of one choice, at any depth.
 Otherwise they can be on one branch, and the procedure is refused: rename one, or merge them.
@@ -141,9 +159,11 @@ A value that isn't `CHOICE: OPTION` is refused, and so are an unknown name, and 
 takes together. So is `--only` with `--batch`, where `took` does this job.
 
 ## A batch that's under way
+With `--batch FILE`, the command prints advice on who should sign next, in place of the report:
+
     tmp/main examples/tablets.procedure examples/day-shift.roster --batch examples/0417.batch
 
-The batch:
+The batch file says what has happened so far:
 
 ```
 # Batch 0417
@@ -151,7 +171,7 @@ signed weigh: Ben
 away Elif
 ```
 
-The advice:
+The command prints this advice:
 
 ```
 Next: step verify weighing
@@ -230,78 +250,63 @@ A search gives up after 10,000 guesses, or as many as `--effort N` says. The rep
 left undecided, and advice says `undecided` in its place. Most searches need no guesses at all.
 
 ## Limits
+These limits qualify an all-clear:
+- A misspelled qualification in a roster, such as `operater`, is just another qualification. It can
+  hide a risky signer behind an all-clear.
+- Names that differ by an accent or by alphabet are two people. Someone who is listed as both `Zoe`
+  and `Zoë` isn't caught, and could be given their own work to verify.
+- A roster line such as `Shift: day` is a person, who can sign any step that's open to `anyone`.
+- Steps are taken to be signed in the order they're listed. If some can really be signed in another
+  order, that may have dead ends which aren't reported.
+- `same A: B, C` doesn't tie B to C on a branch without A. For that, write `same A, B, C`.
+- The report tries absences and early signatures apart, and an absence is of one person, for a whole
+  batch. So after an all-clear, a batch can still get stuck if one person signs early while another is
+  away, or if someone leaves part way through. `--batch` covers those, for one batch.
+- The report staffs each branch by itself. A step before a choice may go to different people on
+  different branches, and there may be no one signer who suits every option. So after an all-clear,
+  one absence that's known from the start can leave no safe signer for a step before a choice.
+
+These are its other limits:
+- Even a small impossible procedure may be left undecided, and so may a small one that deserves an
+  all-clear. A higher `--effort` can take minutes.
+- When effort runs out, an explanation may have a step or a signature to spare, without saying so.
+  It's still true, and a higher `--effort` may shorten it.
+- A signature counts as permitted if the signer is qualified, and breaks no restriction with a step
+  that's already signed. Nobody is expected to look ahead.
+- `I`, `i`, `İ` and `ı` count as one letter in every name, so `kır` and `kir` are one name.
 - Advice tries every open branch for every signer, and keeps those branches in memory. With 15 people
   and 40 steps, six choices of two or three options usually take well under a second.
 - `--only` still counts through every branch, to number them, at some four million a second. When the
   branches shown are clear, it can take as long as the full report.
-- When effort runs out, an explanation may have a step or a signature to spare, without saying so.
-  It's still true, and a higher `--effort` may shorten it.
-- Steps are taken to be signed in the order they're listed. If some can really be signed in another
-  order, that may have dead ends which aren't reported.
-- The report staffs each branch by itself. A step before a choice may go to different people on
-  different branches, and there may be no one signer who suits every option.
-- A signature counts as permitted if the signer is qualified, and breaks no restriction with a step
-  that's already signed. Nobody is expected to look ahead.
-- The report tries absences and early signatures apart, and an absence lasts for a whole batch. So
-  after an all-clear, a batch can still get stuck if one person signs early while another is away, or
-  if someone leaves part way through. `--batch` covers those, for one batch.
-- `same A: B, C` doesn't tie B to C on a branch without A. For that, write `same A, B, C`.
-- A roster line such as `Shift: day` is still a person, who can sign any step that's open to `anyone`.
-- `I`, `i`, `İ` and `ı` count as one letter in every name, so `kır` and `kir` are one name.
-- Names that differ by an accent or by alphabet are two people. Someone who is listed as both `Zoe`
-  and `Zoë` isn't caught, and could be given their own work to verify.
 
-## What's proved, and what's tested
-The proofs hold for any procedure, roster and effort. src/staffing.stet defines a valid assignment and
-a permitted signature, src/routes.stet a route, src/safety.stet an all-clear, and
-src/prospects.stet a safe, stuck or broken batch.
+## What's proved, and what's only tested
+The proofs hold for any procedure, roster and effort. They're about the files as the program understood
+them, which may not be what their writer meant. They say that an answer is true, but not that there will
+be one, since any search may give up. Unless it says otherwise below, they cover what the program finds,
+and putting that into words is only tested.
 
-They're about the files as the program understood them, which may not be what their writer meant. And
-they say that an answer is true, but not that there will be one: any search may give up as undecided.
+### "All clear."
+It's proved that a report's exit code 0 is an all-clear, with or without `--only`. Every branch can then
+be staffed, and still can without any one person. With everyone present, however a batch's first steps
+were signed within the rules, somebody may sign the next. A finished report ends with "All clear." just
+when the exit code is 0, and the code isn't 0 if a write fails.
 
-**Proved** of splitting any of the files into lines (src/input.stet):
-- Unless the file is refused, each line that isn't blank or a comment is passed on whole, apart from
-  its spacing, and none of those has a `#`.
+### "Can be staffed" and "IMPOSSIBLE"
+It's proved that a branch is called impossible only if it has no valid assignment, and that the steps
+which are blamed have none by themselves. A report's exit code 1 means that there's such a branch.
 
-**Proved** of the whole command, without `--batch`, and with or without `--only` (src/main.stet):
-- Apart from asking for help, exit code 0 is an all-clear. Every route through the choices can be
-  staffed, and still can without any one person. With everyone present, however a batch's first steps
-  were signed within the rules, somebody may sign the next.
-- A finished report ends with "All clear." just when the exit code is 0. If a write fails, the exit
-  code isn't 0.
-- Exit code 1 means that some branch has no valid assignment.
-- No branch that's reported has two choices whose names were read as the same.
-- A finished report shows every branch that takes the options given to `--only`, and no other. Each
-  reads as it does in the full report, with the same number.
+An example is checked on every call, by a test that's itself proved. The program would stop rather than
+print one that broke a qualification or a restriction on its branch.
 
-**Proved** of the whole command, with `--batch`:
-- Exit code 0 means that the batch is safe or complete, 1 that no open branch can be finished, and 3
-  that it's neither safe nor stuck.
-- Exit code 5 means that a signature breaks a rule. Such a batch always gets 5, or 2 for an error, so
-  it's never passed as safe or complete. That the last line says the same is only tested.
+It's also proved that every route is a branch, once, with just that route's steps in order. Steps on
+exclusive branches never constrain each other, and no branch has two choices whose names were read as
+the same. A finished report shows just the branches that take the options given to `--only`, each as it
+reads in the full report, and with the same number.
 
-**Proved** of the advice (`advise` in src/advice.stet), before it's put into words:
-- Everyone who is present and permitted to sign the next step is listed, and nobody else. So is each
-  option of the next choice. What's said of each is true, with its count, or else is undecided.
-- Each step that's named as a dead end is the first that its branch can't get past. An open branch
-  with no dead end, not even an undecided one, can be finished.
-- A safe batch isn't stuck, stays safe whichever option is taken, and has a signer for its next step
-  who leaves it safe (src/progress.stet). That signer is called safe, or else undecided. So a
-  batch that's only signed by those who are called safe never gets stuck, if nobody else goes away.
-
-**Proved** of the branches (src/branches.stet):
-- Every route is a branch, once, and a branch has all of its route's steps, in order, and no others.
-- No branch has steps from two options of one choice, and a restriction counts only where both of its
-  steps are on the branch. So exclusive steps never constrain each other.
-
-**Proved** of each branch's verdict (`judge` in src/verdict.stet), before it's put into words:
-- A branch is called impossible only if it has no valid assignment, and the steps that are blamed
-  have none by themselves.
-
-**Proved** in the same way of each branch that's reported as "can be staffed". Absences and early
-signatures aren't tried on a branch that's impossible or undecided.
-- Someone is called indispensable only if the branch has no valid assignment without them. Everyone
-  who is indispensable is listed, as that or as undecided.
+### Warnings about absences and early signatures
+These are only looked for on a branch that can be staffed. There, it's proved that:
+- Someone is called indispensable only if the branch has no valid assignment without them. Everyone who
+  is indispensable is listed, as that or as undecided.
 - Each warning about early signatures is real. With them a batch can reach the step that's named
   without breaking a rule, and it can't get past it.
 - Every permitted signature that by itself keeps a batch from being finished is listed, as a warning
@@ -310,31 +315,43 @@ signatures aren't tried on a branch that's impossible or undecided.
   that step is listed, or the step is listed as undecided. There may be other combinations, so avoiding
   all that's listed doesn't make a batch safe.
 
-**Checked on every call,** by a test that's itself proved: an example assignment meets all the
-qualifications and restrictions on its branch. The program would stop rather than print one that
-didn't. In the same way, a branch is only counted as one that can be finished, and a batch only called
-safe, once the signers that were found have been tested on that branch, or on every open one.
+### Advice on a batch
+With `--batch`, it's proved that:
+- Exit code 0 means that the batch is safe or complete, 1 that it's stuck, and 3 that it's risky.
+- Exit code 5 means that a signature breaks a rule. Such a batch always gets 5, or 2 for an error.
+- Everyone who is present and permitted to sign the next step is listed, and nobody else. So is each
+  option of the next choice. What's said of each is true, with its count, or else is undecided.
+- Each step that's named as a dead end is the first that its branch can't get past. An open branch
+  with no dead end, not even an undecided one, can be finished.
+- A safe batch stays safe whichever option is taken, and its next step has a signer who leaves it safe.
+  That signer is called safe, or else undecided. So a batch that's only signed by those who are called
+  safe never gets stuck, if nobody else goes away.
 
-**Only tested:**
-- The rest of reading the files: that each step, qualification, choice and restriction is read as it
-  was written, that a file with no mistake is accepted, and that a roster is refused for a heading, a
-  crossed-off name, or someone who is listed under two spellings with the same letters.
-- Which spellings are one name, that case never matters, that exclusive choices may share a name, and
-  the lines that a refusal points to.
-- The report's words, order and summary, and its exit codes 2, 3 and 4.
-- Reading `--only` and refusing its mistakes, and that branches which aren't shown affect nothing but
-  the all-clear.
-- Reading a batch file and refusing its mistakes, whose signature a name is, which choices come before
-  which steps, and that a second `--batch` is refused.
-- The advice's words and order, which broken lines and which options it lists, and that what it calls
-  next is the first thing that's left.
-- That searches never crash the program, and seldom give up. Even a small, safe procedure may be
-  left undecided.
-- That explanations have no step or signature to spare, unless effort runs out.
+Before a batch is called safe, or a branch is counted as one that can be finished, the signers that were
+found are checked on every call, as an example is.
 
-Besides examples, the tests draw small procedures with nested choices, several qualifications for a
-step and both forms of restriction. Each goes through the command as text, and its whole report and
-exit code are compared with a model that tries every history on every route. They also draw
-departments of up to 15 people, with sign-offs, panels and reviews, where no search may give up.
-Drawn reports that are cut down by `--only` are compared with the full ones, and the model's summary.
-Advice on drawn batches is compared with a model that plays every signature and every option.
+### What's only tested
+Every answer depends on reading the files, and just one part of that is proved. Unless a file is
+refused, each line that isn't blank or a comment is passed on whole, apart from its spacing, and has no
+`#`. Only tests check that:
+- Those lines and the values of `--only` are read as they were written, including which choices come
+  before which steps, and that exclusive choices may share a name.
+- A file with no mistake is accepted, and a mistake is refused at the right line. That includes a
+  heading, a crossed-off name or someone who is listed twice in a roster. A wrong `--only` or a second
+  `--batch` is refused too.
+- The right spellings count as one name, case never matters, and a signature goes to the right person.
+- The report has the right words, order and summary, and its exit codes 2, 3 and 4 are right.
+- The advice has the right words, order and last line, it lists the right broken lines and options, and
+  what it calls next is the first thing that's left.
+- Searches never crash the program and seldom give up, and explanations have no step or signature to
+  spare unless effort runs out.
+
+Besides examples, the tests draw thousands of small procedures and batches at random. They compare each
+whole report, with or without `--only`, and each piece of advice with a slow model that tries every
+signature and every option. They also draw departments of up to 15 people, with sign-offs, panels and
+reviews, where no search may give up.
+
+To check all of this, run `stet prove --thorough` and then `stet test --thorough --scripts`. The proofs'
+terms are defined in src/staffing.stet (a valid assignment and a permitted signature), src/routes.stet
+(a route), src/safety.stet (an all-clear) and src/prospects.stet (a safe, stuck or broken batch). The
+tests of the whole command are in src/command/.
